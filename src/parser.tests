@@ -1,0 +1,69 @@
+// Writes an expression with all of its parentheses.
+fn grouped(expression: Expression) -> Text {
+  match expression {
+    :number(number) => "{number}"
+    :variable(name) => name.text
+    :call(name, arguments) =>
+      "{name.text}({arguments.map(each_one => grouped(each_one)).join(", ")})"
+    :unary(operator, _, operand) => "({operator.symbol}{grouped(operand)})"
+    :chain(first, links) => {
+      var text = grouped(first)
+      for link in links {
+        text = "({text} {link.operator.symbol} {grouped(link.operand)})"
+      }
+
+      text
+    }
+    :all_of(parts) => "({parts.map(part => grouped(part.expression)).join(" and ")})"
+    :any_of(parts) => "({parts.map(part => grouped(part.expression)).join(" or ")})"
+  }
+}
+
+fn regrouped(expression: Str) -> Text {
+  functions = parse("fn f() \{ return {expression} }")
+  :finish(values) = functions[0].body[0].kind else panic("the statement is a return")
+  grouped(values[0])
+}
+
+// Returns the message for a script that's refused, after the text that it points at.
+fn complaint(text: Str) -> Text {
+  _ = parse(text) catch e { return "{text[e.offset..].first_bytes(6)}: {e.message}" }
+  "accepted"
+}
+
+test "operators bind in the usual order, and from the left" {
+  expect regrouped("a - b - c * d % 2") == "((a - b) - ((c * d) % 2))"
+  expect regrouped("a or not b <= c + 1 and d") == "(a or ((not (b <= (c + 1))) and d))"
+  expect regrouped("-(a + b) * -2 - -g(c, h())") == "(((-(a + b)) * -2) - (-g(c, h())))"
+  expect regrouped("-9223372036854775808") == "-9223372036854775808"
+  expect regrouped("nothing + order # a comment\n") == "(nothing + order)"
+}
+
+test "a function has parameters, statements and a count of results" {
+  functions = parse("fn f(a, b) \{ let c = a  while c \{ c = 0 break } return b, c }")
+  expect functions.size == 1 and functions[0].parameters.map(name => name.text) == ["a", "b"]
+  expect functions[0].body.size == 3 and functions[0].result_count == 2
+}
+
+test "a mistake is reported where it is" {
+  expect complaint("let a = 1") == "let a : expected `fn`"
+  expect complaint("fn if() \{}") == "if() \{: expected a name"
+  expect complaint("fn f() \{}") == "f() \{}: `f` has no `return`"
+  expect complaint("fn f() \{ return 1") == ": expected a statement or `}`"
+  expect complaint("fn f() \{ return (1 }") == "}: expected `)`"
+  expect complaint("fn f() \{ return 1 + é }") == "é }: expected a value"
+  expect complaint("fn f() \{ return 1 < 2 < 3 }")
+    == "< 3 }: comparisons don't chain, so join them with `and`"
+  expect complaint("fn f() \{ return 9223372036854775808 }")
+    == "922337: `9223372036854775808` isn't a whole number that fits in 64 bits"
+  expect complaint("fn f(a) \{ if a \{ return 1 } return 1, 2 }")
+    == "return: an earlier `return` gives 1 value, but this gives 2"
+}
+
+test "deep nesting is refused, and a long run of operators isn't" {
+  opening = each("return (", "return -", "return not ", "return f(")
+  deep = "fn f() \{ {opening}{opening.trim_prefix("return ").repeat(10_000)}"
+  expect complaint(deep).ends_with("nested more than 500 levels deep")
+  expect complaint("fn f() \{ {"if 1 \{".repeat(10_000)}").ends_with("levels deep")
+  expect complaint("fn f() \{ return 1{" + 1".repeat(10_000)} }") == "accepted"
+}
