@@ -1,0 +1,58 @@
+// A function as blocks of simple steps on named variables. It says what to do, and in which order,
+// but not where any value is kept.
+import ./operators { Binary, Unary }
+
+// An index into a function's `variable_names`. The parameters come first.
+pub type Variable = Size
+
+pub type Operand = variable(Variable) | number(Int)
+
+pub type Action =
+  | assign  // gives each target its operand's value, all at once
+  | unary(Unary)
+  | binary(Binary)
+  | call(function: Size)
+  // Each block ends with one of these.
+  | jump(block: Size)
+  | branch(yes: Size, no: Size)
+  | finish
+
+// Reads all of its operands, and then writes its targets. `offset` is where it is in the script.
+pub data Step {
+  action: Action,
+  operands: List<Operand>,
+  targets: List<Variable> = [],
+  offset: Size,
+}
+
+// What a block is for, which names its label.
+pub table Role | label: Str {
+  entry        | "start"
+  then         | "then"
+  otherwise    | "else"
+  next_test    | "test"
+  join         | "end"
+  loop_test    | "while"
+  loop_body    | "do"
+  loop_exit    | "done"
+  edge         | "edge"
+}
+
+pub data Block { role: Role, loop_depth: Int, steps: List<Step> = [] }
+
+// It starts at the first block, and only a jump to a :loop_test goes backward. A block that a
+// branch leads to has no other way in, so there's room for shuffles on every path into a join.
+pub data Function {
+  name: Text,
+  parameter_count: Size,
+  result_count: Size,
+  variable_names: List<Text>,
+  blocks: List<Block>,
+}
+
+pub fn Operand.name(self, variable_names: [Text]) -> Text {
+  match self {
+    :variable(variable) => variable_names[variable]
+    :number(number) => "{number}"
+  }
+}
