@@ -56,3 +56,25 @@ pub fn Operand.name(self, variable_names: [Text]) -> Text {
     :number(number) => "{number}"
   }
 }
+
+pub data Position { block: Size, step: Size = 0 }
+
+pub fn Position.following(self) -> Position { Position { block: @block, step: @step + 1 } }
+
+pub fn Function.step_at(self, position: Position) -> read Step? {
+  block = try @blocks.get(position.block)
+  block.steps.get(position.step)
+}
+
+// Follows jumps from `start` to the next step that does some work. Returns none if there isn't one,
+// as in `while 1 {}`.
+pub fn Function.skip_jumps(self, start: Position) -> Position? {
+  var position = start
+  for _ in 0..=@blocks.size {
+    step = try @step_at(position)
+    :jump(block) = step.action else return position
+    position = Position { block }
+  }
+
+  none
+}

@@ -1,0 +1,50 @@
+import ./samples { line }
+
+// Checks the sample with some of its lines replaced.
+fn passes(changes: [(Size, Line)]) -> Bool {
+  var program = samples.division()
+  for (at, changed) in changes { program.routines[0].lines[at] = changed }
+  Checked.of(program) is not none
+}
+
+test "right code passes" { expect passes([]) }
+
+test "code is refused if it reaches deeper than the machine can" {
+  var program = samples.division()
+  edit lines = program.routines[0].lines
+  lines.insert(9, line(:move(:dup(1)), "77", (2, 0)))
+  lines.insert(10, line(:move(:dup(1)), "777", (2, 0)))
+  lines.insert(11, line(:move(:swap(3)), "777", (2, 0)))
+  lines.insert(12, line(:move(:drop), "77", (2, 0)))
+  lines.insert(13, line(:move(:drop), "7", (2, 0)))
+  expect not is_right(program)
+  expect is_right(Program { ..program, reach: 3 })
+}
+
+test "code is refused if it reaches below its own values, or for a slot that it hasn't got" {
+  expect not passes([(8, line(:move(:dup(1)), "7", (2, 0)))])
+  expect not passes([(6, line(:move(:store(0)), "_", (2, 0)))])
+}
+
+test "a jump is refused unless it agrees with its label" {
+  expect passes([(5, line(:label("end1"), "ab", (2, 0)))])
+  expect not passes([(5, line(:label("end1"), each("ba", "_", "___"), (2, 0)))])
+  expect not passes([(2, line(:jump_if(true, each(0, 6, 10)), "ab", (1, 0)))])
+  expect not passes([(2, line(:jump_if(false, 5), "ab", (1, 0)))])
+}
+
+test "a return is refused if it leaves anything but the results" {
+  expect not passes([
+    (7, line(:label("skip"), "_", (2, 0))),
+    (8, line(:move(:push(7)), "_7", (2, 0))),
+    (9, line(:finish, "_7", (2, 0))),
+  ])
+  expect not passes([(8, line(:move(:push(8)), "8", (2, 0))), (9, line(:finish, "8", (2, 0)))])
+  expect not passes([(9, line(:label("end2"), "7", (2, 0)))])
+}
+
+test "code is refused if it does other work than the source, or lists a wrong name" {
+  expect not passes([(3, line(:binary(:multiply), "c", (1, 1)))])
+  expect not passes([(1, line(:move(:dup(1)), each("abb", "aba"), (0, 0)))])
+  expect not passes([(0, line(:label("f"), "ba", (0, 0)))])
+}
