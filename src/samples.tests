@@ -39,3 +39,21 @@ pub fn division() -> Program {
 
   Program { reach: 2, routines: [Routine { source: lower.lower(parser.parse(script))[0], lines }] }
 }
+
+// Counts down to zero by calling itself. The next number is variable b, and the result is c.
+pub fn countdown() -> Program {
+  script = "fn f(a) \{ if a \{ let b = a - 1  let c = f(b)  return c }  return a }"
+  lines: List<Line> = [
+    line(:label("f"), "a", (0, 0)),
+    line(:move(:dup(1)), "aa", (0, 0)),
+    line(:jump_if(true, 7), "a", (1, 0)),
+    line(:move(:push(1)), "a1", (1, 0)),
+    line(:binary(:subtract), "b", (1, 1)),
+    line(:call(0), "c", (1, 2)),
+    line(:finish, "c", (1, 2)),
+    line(:label("end1"), "a", (2, 0)),
+    line(:finish, "a", (2, 0)),
+  ]
+
+  Program { reach: 2, routines: [Routine { source: lower.lower(parser.parse(script))[0], lines }] }
+}
