@@ -1,5 +1,5 @@
 // Stack code, in which each instruction comes with the stack that it leaves.
-import ./flow { Operand, Position }
+import ./flow { Operand, Position, Variable }
 import ./operators { Binary, Unary }
 
 // How many values from the top an instruction can reach. An operator needs two.
@@ -31,6 +31,12 @@ pub type Instruction =
 
 // What a place on the stack or a memory slot holds. Junk is a number that won't be used again.
 pub type Cell = junk | value(Operand)
+
+pub fn holding(variable: Variable) -> Cell { :value(:variable(variable)) }
+
+pub fn Cell.variable(self) -> Variable? {
+  if self is :value(:variable(variable)) { variable } else { none }
+}
 
 // The values of one call. The top of the stack is last.
 pub data Layout { stack: List<Cell>, slots: List<Cell> }

@@ -4,18 +4,20 @@ import ./flow { Position }
 import ./lower
 import ./parser
 
-// `stack` has a letter for each variable, a digit for a number and _ for junk. `next` is the block
-// and the step to do next.
-pub fn line(instruction: Instruction, stack: Str, next: (Size, Size)) -> Line {
-  cells: List<Cell> = stack.bytes.map(letter => match letter {
+// `stack` has a letter for each variable, a digit for a number and _ for junk.
+pub fn cells(stack: Str) -> List<Cell> {
+  stack.bytes.map(letter => match letter {
     '_' => :junk
     '0'..='9' => :value(:number(Int(letter - '0')))
     else => :value(:variable(Int(letter - 'a')))
   })
+}
 
+// `next` is the block and the step to do next.
+pub fn line(instruction: Instruction, stack: Str, next: (Size, Size)) -> Line {
   Line {
     instruction,
-    layout: Layout { stack: cells, slots: [] },
+    layout: Layout { stack: cells(stack), slots: [] },
     next: Position { block: next.0, step: next.1 },
     offset: 0,
   }

@@ -1,0 +1,189 @@
+// Finds the moves that turn one arrangement of the stack into another, within the machine's reach.
+import ./code { Cell, Move, Reach }
+import ./flow { Variable }
+
+// Where a function's live values are. Until the code is assembled, each variable has a slot of its
+// own, with the same number.
+pub data Arrangement { stack: List<Cell>, saved: Set<Variable> = Set() }
+
+// An arrangement that's being changed, and the moves so far. No move loses a variable's value.
+pub data Shuffle { reach: Reach, now: Arrangement, moves: List<Move> = [] }
+
+pub fn Shuffle.height(self) -> Size { @now.stack.size }
+
+// The lowest position that an instruction can reach.
+pub fn Shuffle.floor(self) -> Size { max(@height() - @reach, 0) }
+
+// Whether the cell's value would be lost without this place on the stack.
+pub fn Shuffle.is_only_copy(self, cell: Cell) -> Bool {
+  cell.variable() is some(variable)
+    and not @now.saved.has(variable)
+    and @now.stack.count(other => other == cell) == 1
+}
+
+// Takes the cell at this position off the stack, and puts the top one in its place.
+pub fn Shuffle.evict(edit self, position: Size) {
+  if position != @height() - 1 { @swap_with(position) }
+  top = @now.stack[@height() - 1]
+  if top.variable() is some(variable) and @is_only_copy(top) {
+    @now.saved.add(variable)
+    @moves.push(:store(variable))
+  } else {
+    @moves.push(:drop)
+  }
+
+  @now.stack.truncate(@height() - 1)
+}
+
+fn Shuffle.swap_with(edit self, position: Size) {
+  require @floor() <= position < @height() - 1
+
+  @moves.push(:swap(@height() - position))
+  @now.stack.swap(position, @height() - 1)
+}
+
+// How far down the nearest copy of the cell is, whether or not it can be reached.
+pub fn Shuffle.depth_of(self, cell: Cell) -> Int? {
+  @height() - try @now.stack.find_last_where(other => other == cell)
+}
+
+// Pushes a copy of the cell, unless that's out of reach.
+fn Shuffle.fetch(edit self, cell: Cell) -> Bool {
+  move: Move = match cell {
+    :junk => :push(0)
+    :value(:number(number)) => :push(number)
+    :value(:variable(variable)) => if @depth_of(cell) is some(depth) and depth <= @reach {
+      :dup(depth)
+    } else if @now.saved.has(variable) {
+      :load(variable)
+    } else {
+      return false
+    }
+  }
+
+  @moves.push(move)
+  @now.stack.push(cell)
+  true
+}
+
+// Makes the stack equal to `target`, and saves the variables that it leaves out. This always works:
+// at worst everything is stored, and the target is then loaded from the bottom up.
+pub fn Shuffle.reshape(edit self, target: [Cell]) {
+  while not @try_reshape(target) { @evict(@height() - 1) }
+}
+
+// Like `reshape`, but changes nothing and returns false if it would have to dig a value out.
+pub fn Shuffle.try_reshape(edit self, target: [Cell]) -> Bool {
+  var attempt = Attempt.new(Shuffle { reach: @reach, now: @now }, target)
+  while attempt.first_wrong() is some(position) {
+    if not attempt.improve(position) { return false }
+  }
+
+  @now = attempt.shuffle.now
+  @moves.append(attempt.shuffle.moves)
+  true
+}
+
+type Attempt {
+  shuffle: Shuffle,
+  target: [Cell],
+  settled: Size,            // the cells below this are right, and stay as they are
+  surplus: Map<Cell, Int>,  // how many more of each cell the stack has than the target
+}
+
+fn Attempt.new(take shuffle: Shuffle, target: [Cell]) -> Attempt {
+  stack = shuffle.now.stack
+  var settled = 0, surplus = Map<Cell, Int>()
+  while settled < min(stack.size, target.size) and stack[settled] == target[settled] {
+    settled += 1
+  }
+
+  for cell in stack[settled..] { surplus.get_or_insert(cell, 0) += 1 }
+  for cell in target[settled..] { surplus.get_or_insert(cell, 0) -= 1 }
+  Attempt { shuffle, target, settled, surplus }
+}
+
+fn Attempt.is_spare(self, cell: Cell) -> Bool { @surplus.get(cell) is some(count) and count > 0 }
+
+fn Attempt.is_missing(self, cell: Cell) -> Bool { @surplus.get(cell) is some(count) and count < 0 }
+
+fn Attempt.is_wrong(self, position: Int) -> Bool {
+  @shuffle.now.stack.get(position) != @target.get(position)
+}
+
+fn Attempt.first_wrong(self) -> Size? {
+  find_between(@settled, max(@shuffle.height(), @target.size), at => @is_wrong(at))
+}
+
+fn find_between(low: Size, high: Int, is_wanted: fn(Size) -> Bool) -> Size? {
+  for at in low..high {
+    if is_wanted(at) { return at }
+  }
+
+  none
+}
+
+// Makes one move toward the target, or returns false if none within reach would help. Each move
+// removes a spare cell, adds a missing one or puts one in its place, or leads straight to one that
+// does, so an attempt always ends.
+fn Attempt.improve(edit self, first_wrong: Size) -> Bool {
+  height = @shuffle.height()
+  if first_wrong == height { return @fetch(@next_on_top()) }
+
+  top = @shuffle.now.stack[height - 1]
+  if @is_spare(top) { return @evict(height - 1) }
+
+  low = max(first_wrong, @shuffle.floor())
+  high = min(height, @target.size)
+  is_top_wrong = @is_wrong(height - 1)
+  if is_top_wrong
+      and find_between(low, high, at => @is_wrong(at) and @target[at] == top) is some(home) {
+    @shuffle.swap_with(home)
+    return true
+  }
+
+  // A missing value is pushed, and the next move swaps it into its gap.
+  if find_between(first_wrong, high, at => @is_wrong(at) and @is_missing(@target[at])) is some(gap)
+      and height - gap < @shuffle.reach
+      and @fetch(@target[gap]) {
+    return true
+  }
+
+  if find_between(low, height, at => @is_wrong(at) and @is_spare(@shuffle.now.stack[at]))
+      is some(spare) {
+    return @evict(spare)
+  }
+
+  // What's left is a cycle of cells that doesn't include the top one, which has to make way.
+  if is_top_wrong or first_wrong < low { return false }
+  start = find_between(low, height, at => @is_wrong(at) and @shuffle.now.stack[at] != top)
+    else return false
+  @shuffle.swap_with(start)
+  true
+}
+
+// Returns the target's next cell, unless pushing it would sink another that's yet to be copied.
+fn Attempt.next_on_top(self) -> Cell {
+  stack = @shuffle.now.stack
+  if stack.get(stack.size - @shuffle.reach) is some(deepest)
+      and deepest.variable() is some(variable)
+      and @is_missing(deepest)
+      and not @shuffle.now.saved.has(variable)
+      and @shuffle.depth_of(deepest) == @shuffle.reach {
+    return deepest
+  }
+
+  @target[stack.size]
+}
+
+fn Attempt.fetch(edit self, cell: Cell) -> Bool {
+  if not @shuffle.fetch(cell) { return false }
+  @surplus.get_or_insert(cell, 0) += 1
+  true
+}
+
+fn Attempt.evict(edit self, position: Size) -> Bool {
+  @surplus.get_or_insert(@shuffle.now.stack[position], 0) -= 1
+  @shuffle.evict(position)
+  true
+}
