@@ -78,3 +78,11 @@ pub fn Function.skip_jumps(self, start: Position) -> Position? {
 
   none
 }
+
+pub fn Block.successors(self) -> List<Size> {
+  match @steps[@steps.size - 1].action {
+    :jump(block) => [block]
+    :branch(yes, no) => [yes, no]
+    else => []
+  }
+}
