@@ -1,0 +1,228 @@
+// Decides where each value is at each step of a function, and which moves get it there.
+import ./code { Cell, Move, Reach, holding }
+import ./flow { Position, Role, Step, Variable }
+import ./liveness { Liveness }
+import ./operands
+import ./shuffle { Arrangement, Shuffle }
+
+// How many of the paths into a join may propose its arrangement. Each proposal is priced on every
+// path, so a long `else if` chain would take quadratic time if they all could.
+const max_proposals = 4
+
+// The moves come before the step. With `is_mirrored`, its two operands are in the other order.
+pub data StepPlan { moves: List<Move>, is_mirrored: Bool = false, after: Arrangement }
+
+pub data BlockPlan { start: Arrangement, steps: List<StepPlan> = [] }
+
+pub data Plan { blocks: List<BlockPlan> }
+
+pub data Problem { function: read flow.Function, liveness: Liveness, reach: Reach }
+
+type Planner {
+  problem: read Problem,
+  blocks: List<BlockPlan> = [],
+  entrances: List<List<Size>>,  // the earlier blocks that lead to each block
+}
+
+pub fn Plan.of(problem: Problem) -> Plan {
+  function = problem.function
+  var planner = Planner { problem, entrances: List.filled(function.blocks.size, []) }
+  for index in 0..function.blocks.size { planner.plan_block(index) }
+  Plan { blocks: planner.blocks }
+}
+
+// Going to memory costs more than a move on the stack.
+fn price(moves: [Move]) -> Int {
+  moves.sum(move => if move is :load(_) | :store(_) { 3 } else { 1 })
+}
+
+// A guess at how often a block runs: eight times for each loop that it's in, up to five of them.
+fn Problem.weight(self, block: Size) -> Int { 8.pow(min(@function.blocks[block].loop_depth, 5)) }
+
+fn Planner.plan_block(edit self, index: Size) {
+  block = @problem.function.blocks[index]
+  var now = @enter(index)
+  @blocks.push(BlockPlan { start: now })
+  for at, step in block.steps {
+    planned = @plan_step(now, Position { block: index, step: at }, step)
+    now = planned.after
+    @blocks[index].steps.push(planned)
+  }
+
+  for successor in block.successors() {
+    if successor > index {
+      @entrances[successor].push(index)
+    } else {
+      @connect(index, successor, @blocks[successor].start)
+    }
+  }
+}
+
+// Paths between blocks
+
+// Decides how the values are arranged at the start of a block, and makes the paths so far agree.
+fn Planner.enter(edit self, block: Size) -> Arrangement {
+  function = @problem.function
+  if block == 0 {
+    parameters = List.filled_by(function.parameter_count, variable => holding(variable))
+    return @problem.narrowed(Arrangement { stack: parameters }, block)
+  }
+
+  entrances = copy @entrances[block]
+  start = if function.blocks[block].role is :loop_test {
+    @without_junk(@arrival(entrances[0], block))
+  } else if entrances is [only] {
+    return @arrival(only, block)
+  } else {
+    @cheapest_meeting(block)
+  }
+
+  for entrance in entrances { @connect(entrance, block, start) }
+  start
+}
+
+fn Planner.cheapest_meeting(self, block: Size) -> Arrangement {
+  entrances = @entrances[block]
+  var proposals = List<Arrangement>()
+  for entrance in entrances.first_items(max_proposals) {
+    arrival = @arrival(entrance, block)
+    proposals.push_unique(@without_junk(arrival))
+    proposals.push_unique(arrival)
+  }
+
+  cheapest = proposals.min_by(proposal => {
+    shuffling =
+      entrances.sum(from => price(@crossing(from, block, proposal)) * @problem.weight(from))
+
+    // Junk that's kept has to be dropped on whichever path was taken.
+    junk = proposal.stack.count(cell => cell is :junk)
+    shuffling + junk * entrances.sum(from => @problem.weight(from))
+  })
+
+  cheapest else panic("a join has entrances")
+}
+
+// How the values that `to` needs are arranged at the end of `from`.
+fn Planner.arrival(self, from: Size, to: Size) -> Arrangement {
+  steps = @blocks[from].steps
+  @problem.narrowed(steps[steps.size - 1].after, to)
+}
+
+fn Planner.crossing(self, from: Size, to: Size, start: Arrangement) -> List<Move> {
+  var shuffle = Shuffle { reach: @problem.reach, now: @arrival(from, to) }
+  shuffle.reshape(start.stack)
+  shuffle.moves
+}
+
+// Adds the moves that the jump at the end of `from` needs.
+fn Planner.connect(edit self, from: Size, to: Size, start: Arrangement) {
+  moves = @crossing(from, to, start)
+  edit steps = @blocks[from].steps
+  steps[steps.size - 1].moves.append(moves)
+}
+
+fn Planner.without_junk(self, take arrangement: Arrangement) -> Arrangement {
+  var shuffle = Shuffle { reach: @problem.reach, now: arrangement }
+  while shuffle.depth_of(:junk) is some(depth) and depth <= shuffle.reach {
+    shuffle.evict(shuffle.height() - depth)
+  }
+
+  shuffle.now
+}
+
+// Keeps just one place for each variable that's live at the start of the block.
+fn Problem.narrowed(self, arrangement: Arrangement, block: Size) -> Arrangement {
+  var on_stack = Set<Variable>(), narrow = copy arrangement
+  for edit cell in narrow.stack {
+    is_needed = cell.variable() is some(variable)
+      and @liveness.is_live_into(block, variable)
+      and on_stack.add(variable)
+    if not is_needed { cell = :junk }
+  }
+
+  narrow.saved.retain(
+    variable => @liveness.is_live_into(block, variable) and not on_stack.has(variable)
+  )
+  narrow
+}
+
+// Steps
+
+fn Planner.plan_step(self, take now: Arrangement, position: Position, step: Step) -> StepPlan {
+  var shuffle = Shuffle { reach: @problem.reach, now }
+  cells = step.operands.map(operand => Cell.value(operand))
+  match step.action {
+    :jump(_) => StepPlan { moves: shuffle.moves, after: shuffle.now }
+    :finish => {
+      shuffle.reshape(cells)
+      StepPlan { moves: shuffle.moves, after: shuffle.now }
+    }
+    :assign if @can_rename(shuffle.now, position, step) => @rename(shuffle, position, step)
+    :binary(operator) if operator.mirrored() is not none => {
+      straight = @compute(shuffle, cells, position, step)
+      mirrored = @compute(shuffle, cells.reversed(), position, step)
+      if price(mirrored.moves) < price(straight.moves) {
+        StepPlan { ..mirrored, is_mirrored: true }
+      } else {
+        straight
+      }
+    }
+    else => @compute(shuffle, cells, position, step)
+  }
+}
+
+// Brings the operands to the top, and replaces them with the step's targets.
+fn Planner.compute(
+  self,
+  take shuffle: Shuffle,
+  cells: [Cell],
+  position: Position,
+  step: Step,
+) -> StepPlan {
+  liveness = @problem.liveness
+  endings = liveness.endings(position)
+  operands.bring_up(
+    edit shuffle,
+    cells,
+    endings.last_uses,
+    variable => liveness.wait(position, variable),
+  )
+
+  var after = take shuffle.now
+  after.stack.truncate(after.stack.size - cells.size)
+  forget(edit after, endings.last_uses)
+  for target in step.targets {
+    after.stack.push(if endings.unused.has(target) { :junk } else { holding(target) })
+  }
+
+  StepPlan { moves: shuffle.moves, after }
+}
+
+// An assignment needs no moves if each of its values is on the stack and is used for the last time.
+fn Planner.can_rename(self, now: Arrangement, position: Position, step: Step) -> Bool {
+  last_uses = @problem.liveness.endings(position).last_uses
+  last_uses.size == step.operands.size
+    and last_uses.all(variable => now.stack.has(holding(variable)))
+}
+
+fn Planner.rename(self, take shuffle: Shuffle, position: Position, step: Step) -> StepPlan {
+  endings = @problem.liveness.endings(position)
+  places = step.operands.map(operand => {
+    shuffle.now.stack.find(:value(operand)) else panic("`can_rename` found it")
+  })
+
+  var after = take shuffle.now
+  forget(edit after, endings.last_uses)
+  for index, target in step.targets {
+    if not endings.unused.has(target) { after.stack[places[index]] = holding(target) }
+  }
+
+  StepPlan { moves: shuffle.moves, after }
+}
+
+fn forget(edit arrangement: Arrangement, variables: [Variable]) {
+  for variable in variables { _ = arrangement.saved.swap_remove(variable) }
+  for edit cell in arrangement.stack {
+    if cell.variable() is some(variable) and variables.has(variable) { cell = :junk }
+  }
+}
