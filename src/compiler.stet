@@ -1,0 +1,19 @@
+// Takes a script through each stage, from its text to checked stack code.
+import ./assemble
+import ./check { Checked }
+import ./code { Program, Reach }
+import ./liveness { Liveness }
+import ./lower
+import ./parser
+import ./plan { Plan, Problem }
+
+pub fn compile(script: Str, reach: Reach) -> Checked {
+  claim if succeeds { result.program.reach == reach }
+
+  routines = lower.lower(parser.parse(script)).map(function => {
+    problem = Problem { function, liveness: Liveness.of(function), reach }
+    assemble.assemble(function, Plan.of(problem))
+  })
+
+  Checked.of(Program { reach, routines }) else panic("the planned code failed its check")
+}

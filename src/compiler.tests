@@ -1,0 +1,60 @@
+import ./code { Instruction }
+import ./machine { Machine }
+import ./operators { ArithmeticError }
+
+// Runs the script's first function.
+fn run(script: Str, take arguments: List<Int>, reach: Reach) -> List<Int> {
+  checked = compile(script, reach)
+  var machine = Machine.new(checked, 0, arguments, max_calls: 1000)
+  machine.run((_, _, _) => {})
+}
+
+fn instructions(script: Str, reach: Reach = 4) -> List<Instruction> {
+  compile(script, reach).program.routines[0].lines.map(line => line.instruction)
+}
+
+test "loops, branches and calls give the right numbers at any reach" {
+  reach = each(2, 3, 4, 16)
+  gcd = "fn gcd(a, b) \{ while b != 0 \{ a, b = b, a % b }  return a }"
+  expect run(gcd, [1071, 462], reach) == [21]
+
+  fib = "fn fib(n) \{ if n < 2 \{ return n }  return fib(n - 1) + fib(n - 2) }"
+  expect run(fib, [15], reach) == [610]
+
+  backward = "fn f(a, b, c, d, e, g) \{ return g, e, d, c, b, a, a }"
+  expect run(backward, [1, 2, 3, 4, 5, 6], reach) == [6, 5, 4, 3, 2, 1, 1]
+}
+
+test "a value in memory survives a call to the same function" {
+  script = "fn f(n, a, b, c) \{ if n == 0 \{ return 0 }  return f(n - 1, b, c, a) * 10 + a + 0 * (b + c + n) }"
+  expect instructions(script, reach: 2).any(instruction => instruction is :move(:store(_)))
+  expect run(script, [4, 1, 2, 3], 2) == [1321]
+}
+
+test "`and` and `or` stop early, and give 1 or 0" {
+  script = "fn f(a, b) \{ return b and a / b, b == 0 or a / b, not a }"
+  expect run(script, [7, 0], each(2, 4)) == [0, 1, 0]
+  expect run(script, [7, 2], each(2, 4)) == [1, 1, 0]
+  expect run(script, [0, 2], each(2, 4)) == [0, 0, 1]
+}
+
+test "a value that isn't used is still worked out, and can fail" {
+  expect run("fn f(a) \{ let b = 1 / a  return a }", [0], 4) fails ArithmeticError.division_by_zero
+}
+
+test "a jump to a jump goes straight there" {
+  expect instructions("fn f(a) \{ while 1 \{ a = -a  if a \{ break } }  return 1 }")
+      .count(instruction => instruction is :jump(_) | :jump_if(_, _))
+    == 1
+}
+
+test "a loop that does nothing forever compiles" {
+  expect instructions("fn f(a) \{ if a \{ return 1 }  while 1 \{ } }").last() is some(:jump(_))
+}
+
+test "variables that are in memory at different times share a slot" {
+  script = "fn f(a, b, c) \{ let d = a - c - b + a  let e, g = d + 1, d + 2  return d - g - e + d }"
+  routine = compile(script, 2).program.routines[0]
+  expect routine.lines.count(line => line.instruction is :move(:store(_)))
+    > routine.lines[0].layout.slots.size
+}
