@@ -1,6 +1,10 @@
+import random
 import ./code { Instruction }
+import ./interpreter { Stopped }
 import ./machine { Machine }
 import ./operators { ArithmeticError }
+import ./random_scripts
+import ./syntax
 
 // Runs the script's first function.
 fn run(script: Str, take arguments: List<Int>, reach: Reach) -> List<Int> {
@@ -57,4 +61,54 @@ test "variables that are in memory at different times share a slot" {
   routine = compile(script, 2).program.routines[0]
   expect routine.lines.count(line => line.instruction is :move(:store(_)))
     > routine.lines[0].layout.slots.size
+}
+
+type Outcome = returned(List<Int>) | stopped(Stopped)
+
+fn outcome_of_source(functions: [syntax.Function], arguments: [Int]) -> Outcome {
+  :returned(interpreter.call(functions, "f2", arguments) catch e { return :stopped(e) })
+}
+
+fn outcome_of_code(checked: Checked, arguments: [Int]) -> Outcome {
+  var machine = Machine.new(checked, 2, arguments, max_calls: 1000)
+  results = machine.run((_, _, _) => {}) catch ArithmeticError(error) {
+    return :stopped(Stopped { offset: machine.next_line().offset, is_overflow: error is :overflow })
+  }
+
+  :returned(results)
+}
+
+// Returns how many of the runs got as far as returning.
+fn expect_same_outcomes(seed: Int, reach: Reach, inputs: [List<Int>]) -> Int {
+  script = random_scripts.script(seed, inputs[0].size)
+  functions = parser.parse(script)
+  checked = compile(script, reach)
+  inputs.count(arguments => {
+    expected = outcome_of_source(functions, arguments)
+    expect outcome_of_code(checked, arguments) == expected
+    expected is :returned(_)
+  })
+}
+
+test "random scripts give the same numbers as their source" {
+  set_time_limit(120s)
+  reach = each(2, 3, 4, 8)
+  var rng = random.new(reach), returned = 0
+  for seed in reach * 1000..reach * 1000 + 150 {
+    inputs = List.filled_by(6, _ => List.filled_by(seed % 8, _ => rng.between(-5, 20)))
+    returned += expect_same_outcomes(seed, reach, inputs)
+  }
+
+  // The comparison would show little if most runs ended at an early error.
+  expect returned > 150 * 6 * 3 / 4
+}
+
+type ShortReach = Int where 2 <= it <= 6
+
+test "any arguments give the same numbers, or fail at the same operator" (
+  seed: Int,
+  reach: ShortReach,
+  arguments: [Int; 5],
+) {
+  _ = expect_same_outcomes(seed, reach, [copy arguments[..]])
 }
