@@ -243,12 +243,16 @@ fn Builder.repeat(edit self, guarded: Guarded, offset: Size) {
 
 // Ends the open block with branches on the condition.
 fn Builder.test(edit self, condition: Condition) -> Outcomes {
-  match condition.expression {
-    :unary(:is_zero, offset, expression) => @test(Condition { offset, expression }).negated()
+  @branch_on(condition.expression, condition.offset)
+}
+
+fn Builder.branch_on(edit self, expression: Expression, offset: Size) -> Outcomes {
+  match expression {
+    :unary(:is_zero, _, inner) => @branch_on(inner, offset).negated()
     :all_of(parts) => @test_until_no(parts, part => part)
     :any_of(parts) => @test_until_no(parts, part => part.negated()).negated()
     else => {
-      block = @end(:branch(0, 0), [@operand(condition.expression)], condition.offset)
+      block = @end(:branch(0, 0), [@operand(expression)], offset)
       Outcomes { yes: [Exit { block }], no: [Exit { block, is_yes: false }] }
     }
   }
