@@ -1,0 +1,97 @@
+// These tests run the real main on a simulated machine.
+import server/scenarios { CommandResult, run_command }
+
+const menu: [u8] = embed "../examples/menu.price"
+
+const discount = """
+  fn discount(total, member) \{
+    if member \{ total = total - 100 }
+    return total
+  }
+  """
+
+fn with_tool(scene: fn()) {
+  files: List<(Str, [u8])> = [("menu", menu), ("discount", discount), ("binary", [0xff])]
+  scenarios.run(main, autostart: false, files: files, scene)
+}
+
+fn printed(lines: [Str]) -> CommandResult { CommandResult { stdout: lines.join("\n") + "\n" } }
+
+fn refused(exit_code: u8, message: Str) -> CommandResult {
+  CommandResult { exit_code, stderr: "stacker: {message}\n" }
+}
+
+test "run prints a function's results" with scenarios {
+  reach = each(2, 3, 4, 1000)
+  with_tool(() => {
+    expect run_command("run menu line_total 700 3 1 --reach {reach}") == printed(["1890"])
+    expect run_command("run menu split -7 2 --reach {reach}") == printed(["-3 -1"])
+    expect run_command("run menu toppings 5 150 25 75 --reach {reach}") == printed(["525"])
+    expect run_command("run menu bill 3 5 1 8 10 7 --reach {reach}") == printed(["838 3"])
+  })
+}
+
+test "list shows the stack beside every instruction" with scenarios {
+  with_tool(() => {
+    expect run_command("list discount") == printed([
+      "   2  discount:              [total member]",
+      "   2    jz end1              [total]",
+      "   2    push 100             [total 100]",
+      "   2    sub                  [total]",
+      "   3  end1:                  [total]",
+      "   3    ret                  [total]",
+      "      ; 4 instructions, with 0 copies, 0 swaps, 0 stores, 0 loads",
+    ])
+  })
+}
+
+test "a trace shows the numbers, and follows calls" with scenarios {
+  script = "fn f(a) \{ let b = g(5)  return a + b }\nfn g(c) \{ return -c }"
+  with_tool(() => {
+    expect run_command("run - f 8 --trace", input: script) == printed([
+      "   1    push 5               [a=8 5]",
+      "   1    call g               [c=5]",
+      "   2    neg                  [(-c)=-5]",
+      "   2    ret                  [a=8 b=-5]",
+      "   1    add                  [(a+b)=3]",
+      "   1    ret                  [(a+b)=3]",
+      "3",
+    ])
+  })
+}
+
+test "a mistake in a script exits with 1" with scenarios {
+  with_tool(() => {
+    expect run_command("list -", input: "fn f() \{\n  return tax\n}")
+      == refused(1, "<stdin>:2:10: `tax` isn't declared here")
+    expect run_command("list binary") == refused(1, "binary: it isn't UTF-8")
+  })
+}
+
+test "a script may be empty, or have a byte-order mark and CR LF" with scenarios {
+  with_tool(() => {
+    expect run_command("list -", input: "# nothing yet") == CommandResult {}
+    expect run_command("run - f", input: "\u{feff}fn f() \{\r\n return 1 # one\r\n}\r\n")
+      == printed(["1"])
+  })
+}
+
+test "a wrong request exits with 2" with scenarios {
+  with_tool(() => {
+    expect run_command("list missing") == refused(2, "\"missing\": no such file or folder")
+    expect run_command("run menu tax 1") == refused(2, "the script has no function `tax`")
+    expect run_command("run menu split 1") == refused(2, "`split` takes 2 numbers, not 1")
+    expect run_command("run menu split 1 9223372036854775808").exit_code == 2
+    expect run_command("list menu --reach 1").exit_code == 2
+  })
+}
+
+test "a run that stops exits with 3, and says where" with scenarios {
+  with_tool(() => {
+    expect run_command("run menu split 5 0") == refused(3, "menu:14:16: division by zero")
+    expect run_command("run menu line_total 9223372036854775807 2 0")
+      == refused(3, "menu:5:20: the result doesn't fit in 64 bits")
+    expect run_command("run - f --max-calls 50", input: "fn f() \{ return f() }")
+      == refused(3, "<stdin>:1:17: calls are nested more than 50 deep (see --max-calls)")
+  })
+}
