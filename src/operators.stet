@@ -11,9 +11,10 @@ ArithmeticError is Shown {
   }
 }
 
+// `symbol` goes into the names of intermediate values, which mustn't have spaces.
 pub table Unary | symbol: Str | mnemonic: Str {
   negate        | "-"         | "neg"
-  is_zero       | "not "      | "not"
+  is_zero       | "!"         | "not"
 }
 
 pub table Binary | symbol: Str | mnemonic: Str {

@@ -33,7 +33,7 @@ fn complaint(text: Str) -> Text {
 
 test "operators bind in the usual order, and from the left" {
   expect regrouped("a - b - c * d % 2") == "((a - b) - ((c * d) % 2))"
-  expect regrouped("a or not b <= c + 1 and d") == "(a or ((not (b <= (c + 1))) and d))"
+  expect regrouped("a or not b <= c + 1 and d") == "(a or ((!(b <= (c + 1))) and d))"
   expect regrouped("-(a + b) * -2 - -g(c, h())") == "(((-(a + b)) * -2) - (-g(c, h())))"
   expect regrouped("-9223372036854775808") == "-9223372036854775808"
   expect regrouped("nothing + order # a comment\n") == "(nothing + order)"
