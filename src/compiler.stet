@@ -5,14 +5,15 @@ import ./code { Program, Reach }
 import ./liveness { Liveness }
 import ./lower
 import ./parser
-import ./plan { Plan, Problem }
+import ./plan { Problem }
+import ./search
 
 pub fn compile(script: Str, reach: Reach) -> Checked {
   claim if succeeds { result.program.reach == reach }
 
   routines = lower.lower(parser.parse(script)).map(function => {
     problem = Problem { function, liveness: Liveness.of(function), reach }
-    assemble.assemble(function, Plan.of(problem))
+    assemble.assemble(function, search.best_plan(problem))
   })
 
   Checked.of(Program { reach, routines }) else panic("the planned code failed its check")

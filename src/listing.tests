@@ -125,6 +125,6 @@ test "slots and assignments are shown" {
   script = "fn f(a, b, c) \{ let d = b  return a - c - d + a, 7 }"
   program = compiler.compile(script, 2).program
   listing = list(program, program.routines[0], LineIndex.new(script))
-  expect listing.contains("; d = b              [a d c]\n")
-  expect listing.contains("  m0:d\n")
+  expect listing.contains("store m0             [a b]  m0:c\n")
+  expect listing.contains("; d = b              [a d]  m0:c\n")
 }

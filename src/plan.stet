@@ -16,19 +16,48 @@ pub data BlockPlan { start: Arrangement, steps: List<StepPlan> = [] }
 
 pub data Plan { blocks: List<BlockPlan> }
 
+// The planner does what's cheapest at each step. A tweak makes it do something else, which may pay
+// off later. Any set of tweaks gives a right plan.
+pub type Tweak =
+  | park(Variable)     // store it as soon as it can be reached
+  | reorder(Position)  // take the operands in the other order
+  | keep(Position)     // copy the operands even at their last use, so that nothing else moves
+
+pub data Choices {
+  tweaks: Set<Tweak> = Set(),
+  loop_starts: Map<Size, Arrangement> = Map(),  // in place of the one that a loop is entered with
+}
+
+pub fn Choices.toggled(self, tweak: Tweak) -> Choices {
+  var changed = copy self
+  if not changed.tweaks.add(tweak) { _ = changed.tweaks.swap_remove(tweak) }
+  changed
+}
+
 pub data Problem { function: read flow.Function, liveness: Liveness, reach: Reach }
 
 type Planner {
   problem: read Problem,
+  choices: read Choices,
   blocks: List<BlockPlan> = [],
   entrances: List<List<Size>>,  // the earlier blocks that lead to each block
 }
 
-pub fn Plan.of(problem: Problem) -> Plan {
+pub fn Plan.of(problem: Problem, choices: Choices) -> Plan {
   function = problem.function
-  var planner = Planner { problem, entrances: List.filled(function.blocks.size, []) }
+  var planner = Planner { problem, choices, entrances: List.filled(function.blocks.size, []) }
   for index in 0..function.blocks.size { planner.plan_block(index) }
   Plan { blocks: planner.blocks }
+}
+
+// An estimate of what the moves cost in one call.
+pub fn Plan.cost(self, problem: Problem) -> Int {
+  var total = 0
+  for index, block in @blocks {
+    total += block.steps.sum(step => price(step.moves)) * problem.weight(index)
+  }
+
+  total
 }
 
 // Going to memory costs more than a move on the stack.
@@ -37,7 +66,9 @@ fn price(moves: [Move]) -> Int {
 }
 
 // A guess at how often a block runs: eight times for each loop that it's in, up to five of them.
-fn Problem.weight(self, block: Size) -> Int { 8.pow(min(@function.blocks[block].loop_depth, 5)) }
+pub fn Problem.weight(self, block: Size) -> Int {
+  8.pow(min(@function.blocks[block].loop_depth, 5))
+}
 
 fn Planner.plan_block(edit self, index: Size) {
   block = @problem.function.blocks[index]
@@ -70,7 +101,7 @@ fn Planner.enter(edit self, block: Size) -> Arrangement {
 
   entrances = copy @entrances[block]
   start = if function.blocks[block].role is :loop_test {
-    @without_junk(@arrival(entrances[0], block))
+    @choices.loop_starts.get(block) else @without_junk(@arrival(entrances[0], block))
   } else if entrances is [only] {
     return @arrival(only, block)
   } else {
@@ -131,7 +162,7 @@ fn Planner.without_junk(self, take arrangement: Arrangement) -> Arrangement {
 }
 
 // Keeps just one place for each variable that's live at the start of the block.
-fn Problem.narrowed(self, arrangement: Arrangement, block: Size) -> Arrangement {
+pub fn Problem.narrowed(self, arrangement: Arrangement, block: Size) -> Arrangement {
   var on_stack = Set<Variable>(), narrow = copy arrangement
   for edit cell in narrow.stack {
     is_needed = cell.variable() is some(variable)
@@ -151,6 +182,7 @@ fn Problem.narrowed(self, arrangement: Arrangement, block: Size) -> Arrangement 
 fn Planner.plan_step(self, take now: Arrangement, position: Position, step: Step) -> StepPlan {
   var shuffle = Shuffle { reach: @problem.reach, now }
   cells = step.operands.map(operand => Cell.value(operand))
+  @park(edit shuffle, cells)
   match step.action {
     :jump(_) => StepPlan { moves: shuffle.moves, after: shuffle.now }
     :finish => {
@@ -161,13 +193,26 @@ fn Planner.plan_step(self, take now: Arrangement, position: Position, step: Step
     :binary(operator) if operator.mirrored() is not none => {
       straight = @compute(shuffle, cells, position, step)
       mirrored = @compute(shuffle, cells.reversed(), position, step)
-      if price(mirrored.moves) < price(straight.moves) {
+      is_cheaper = price(mirrored.moves) < price(straight.moves)
+      if is_cheaper != @choices.tweaks.has(:reorder(position)) {
         StepPlan { ..mirrored, is_mirrored: true }
       } else {
         straight
       }
     }
     else => @compute(shuffle, cells, position, step)
+  }
+}
+
+// Stores the parked variables that are within reach, unless they're about to be used.
+fn Planner.park(self, edit shuffle: Shuffle, cells: [Cell]) {
+  while shuffle.now.stack[shuffle.floor()..].find_last_where(cell => {
+    cell.variable() is some(variable)
+      and @choices.tweaks.has(:park(variable))
+      and not shuffle.now.saved.has(variable)
+      and not cells.has(cell)
+  }) is some(at) {
+    shuffle.evict(shuffle.floor() + at)
   }
 }
 
@@ -181,12 +226,8 @@ fn Planner.compute(
 ) -> StepPlan {
   liveness = @problem.liveness
   endings = liveness.endings(position)
-  operands.bring_up(
-    edit shuffle,
-    cells,
-    endings.last_uses,
-    variable => liveness.wait(position, variable),
-  )
+  spent: [Variable] = if @choices.tweaks.has(:keep(position)) { [] } else { endings.last_uses }
+  operands.bring_up(edit shuffle, cells, spent, variable => liveness.wait(position, variable))
 
   var after = take shuffle.now
   after.stack.truncate(after.stack.size - cells.size)

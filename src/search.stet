@@ -1,0 +1,132 @@
+// Improves a function's plan by trial: it changes one choice, plans the function again, and keeps
+// the change if the plan is cheaper. Every plan is right, so the search can stop anywhere.
+import ./flow { Position, Variable }
+import ./plan { Choices, Plan, Problem, Tweak }
+import ./shuffle { Arrangement }
+
+// The search stops once its plans for one function have this many steps and cells in all. That's a
+// fraction of a second, and a function of a hundred steps rarely needs it all.
+const max_effort = 1_000_000
+
+type Search { problem: read Problem, choices: Choices, best: Plan, cost: Int, effort: Int }
+
+pub fn best_plan(problem: Problem) -> Plan {
+  first = Plan.of(problem, Choices {})
+  var search = Search {
+    problem,
+    choices: Choices {},
+    cost: first.cost(problem),
+    effort: size(first),
+    best: first,
+  }
+
+  loop {
+    before = search.cost
+    search.try_everything()
+    if search.cost == before { return search.best }
+  }
+}
+
+fn size(plan: Plan) -> Int {
+  plan.blocks.sum(
+    block => block.steps.sum(step => 1 + step.after.stack.size + step.after.saved.size)
+  )
+}
+
+fn Search.is_spent(self) -> Bool { @effort >= max_effort }
+
+// The choices that tend to matter most come first, in case the effort runs out.
+fn Search.try_everything(edit self) {
+  function = @problem.function
+  busiest_first = List
+    .filled_by(function.blocks.size, block => Size(block))
+    .sorted_by(block => -function.blocks[block].loop_depth)
+
+  @park_the_best(@crowded_variables(busiest_first))
+
+  for block in busiest_first {
+    if function.blocks[block].successors() is [test] and test <= block {
+      @rearrange_loop(test, block)
+    }
+  }
+
+  for block in busiest_first {
+    for at, step in function.blocks[block].steps {
+      position = Position { block, step: at }
+      if step.action is :binary(operator) and operator.mirrored() is not none {
+        @toggle(:reorder(position))
+      }
+
+      if not @problem.liveness.endings(position).last_uses.is_empty() { @toggle(:keep(position)) }
+    }
+  }
+}
+
+// Parking almost any of them makes room, so each is priced on its own before any is parked.
+fn Search.park_the_best(edit self, variables: [Variable]) {
+  var priced = List<(Int, Variable)>()
+  for variable in variables {
+    if @effort >= max_effort / 2 { break }
+    priced.push((@plan_with(@choices.toggled(:park(variable))).cost(@problem), variable))
+  }
+
+  worthwhile = priced.filter(((cost, _)) => cost < @cost).sorted()
+  for (_, variable) in worthwhile { @toggle(:park(variable)) }
+}
+
+// The variables that are in play wherever the plan stores one. A function that does without memory
+// has none, so nothing is parked just to save a swap.
+fn Search.crowded_variables(self, blocks: [Size]) -> List<Variable> {
+  var crowded = Set<Variable>()
+  for block in blocks {
+    planned = @best.blocks[block]
+    for at, step in planned.steps {
+      if not step.moves.any(move => move is :store(_)) { continue }
+      before = if at == 0 { planned.start.stack } else { planned.steps[at - 1].after.stack }
+      crowded.extend(before.filter_map(cell => cell.variable()))
+    }
+  }
+
+  crowded.keys()
+}
+
+// Tries starting a loop as its body leaves it at the end of `last`, and then with each of the
+// values within reach on top.
+fn Search.rearrange_loop(edit self, test: Size, last: Size) {
+  if @is_spent() { return }
+  steps = @best.blocks[last].steps
+  @start_loop_with(test, @problem.narrowed(steps[steps.size - 1].after, test))
+
+  for depth in 2..=min(@best.blocks[test].start.stack.size, @problem.reach) {
+    if @is_spent() { return }
+    var start = copy @best.blocks[test].start
+    start.stack.swap(start.stack.size - 1, start.stack.size - depth)
+    @start_loop_with(test, start)
+  }
+}
+
+fn Search.start_loop_with(edit self, test: Size, take start: Arrangement) {
+  var choices = copy @choices
+  choices.loop_starts[test] = start
+  @consider(choices)
+}
+
+fn Search.toggle(edit self, tweak: Tweak) {
+  if not @is_spent() { @consider(@choices.toggled(tweak)) }
+}
+
+fn Search.plan_with(edit self, choices: Choices) -> Plan {
+  plan = Plan.of(@problem, choices)
+  @effort += size(plan)
+  plan
+}
+
+fn Search.consider(edit self, take choices: Choices) {
+  plan = @plan_with(choices)
+  cost = plan.cost(@problem)
+  if cost < @cost {
+    @choices = choices
+    @best = plan
+    @cost = cost
+  }
+}

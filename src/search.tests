@@ -1,0 +1,49 @@
+import ./code { Move, Reach }
+import ./liveness { Liveness }
+import ./lower
+import ./parser
+import ./random_scripts
+
+// The moves in each block of the script's first function.
+fn moves_in(script: Str, reach: Reach = 4) -> List<List<Move>> {
+  functions = lower.lower(parser.parse(script))
+  problem = Problem { function: functions[0], liveness: Liveness.of(functions[0]), reach }
+  best_plan(problem).blocks.map(block => block.steps.flat_map(step => step.moves))
+}
+
+test "a loop's counter is put on top before the loop, and not each time round" {
+  script = "fn f(n, fee) \{ while n \{ n = n - 1 }  return fee }"
+  expect moves_in(script) == [[:swap(2)], [:dup(1)], [:push(1)], [:drop]]
+}
+
+test "a value that would sink too deep is stored once, before the loop" {
+  script = """
+    fn f(count, price, step, floor) \{
+      let sum = 0
+      while count > 0 \{
+        sum = sum + price
+        price = price - step
+        if price < floor \{ price = floor }
+        count = count - 1
+      }
+      return sum
+    }
+    """
+  stores = moves_in(script).map(moves => moves.count(move => move is :store(_)))
+  expect stores[0] > 0 and stores[1..].sum() == 0
+}
+
+test "the search makes random functions cheaper" {
+  set_time_limit(120s)
+  reach = each(2, 4)
+  var first = 0, best = 0
+  for seed in 0..20 {
+    for function in lower.lower(parser.parse(random_scripts.script(seed, 4))) {
+      problem = Problem { function, liveness: Liveness.of(function), reach }
+      first += Plan.of(problem, Choices {}).cost(problem)
+      best += best_plan(problem).cost(problem)
+    }
+  }
+
+  expect best * 100 <= first * 85
+}
