@@ -2,7 +2,6 @@
 import ./assemble
 import ./check { Checked }
 import ./code { Program, Reach }
-import ./liveness { Liveness }
 import ./lower
 import ./parser
 import ./plan { Problem }
@@ -12,7 +11,7 @@ pub fn compile(script: Str, reach: Reach) -> Checked {
   claim if succeeds { result.program.reach == reach }
 
   routines = lower.lower(parser.parse(script)).map(function => {
-    problem = Problem { function, liveness: Liveness.of(function), reach }
+    problem = Problem(function, reach)
     assemble.assemble(function, search.best_plan(problem))
   })
 

@@ -4,6 +4,7 @@ import ./flow { Position, Role, Step, Variable }
 import ./liveness { Liveness }
 import ./operands
 import ./shuffle { Arrangement, Shuffle }
+import ./staging { Staging }
 
 // How many of the paths into a join may propose its arrangement. Each proposal is priced on every
 // path, so a long `else if` chain would take quadratic time if they all could.
@@ -22,6 +23,7 @@ pub type Tweak =
   | park(Variable)     // store it as soon as it can be reached
   | reorder(Position)  // take the operands in the other order
   | keep(Position)     // copy the operands even at their last use, so that nothing else moves
+  | stage(Staging)     // bring operands up ahead of time
 
 pub data Choices {
   tweaks: Set<Tweak> = Set(),
@@ -34,7 +36,18 @@ pub fn Choices.toggled(self, tweak: Tweak) -> Choices {
   changed
 }
 
-pub data Problem { function: read flow.Function, liveness: Liveness, reach: Reach }
+// All that stays the same from one plan of a function to the next.
+pub data Problem {
+  function: read flow.Function,
+  reach: Reach,
+  liveness: Liveness,
+  stagings: Map<Position, List<Staging>>,
+}
+
+pub fn Problem.new(function: flow.Function, reach: Reach) -> Problem {
+  liveness = Liveness.of(function)
+  Problem { function, reach, stagings: staging.stagings(function, liveness), liveness }
+}
 
 type Planner {
   problem: read Problem,
@@ -183,6 +196,7 @@ fn Planner.plan_step(self, take now: Arrangement, position: Position, step: Step
   var shuffle = Shuffle { reach: @problem.reach, now }
   cells = step.operands.map(operand => Cell.value(operand))
   @park(edit shuffle, cells)
+  @stage(edit shuffle, position)
   match step.action {
     :jump(_) => StepPlan { moves: shuffle.moves, after: shuffle.now }
     :finish => {
@@ -213,6 +227,20 @@ fn Planner.park(self, edit shuffle: Shuffle, cells: [Cell]) {
       and not cells.has(cell)
   }) is some(at) {
     shuffle.evict(shuffle.floor() + at)
+  }
+}
+
+// Brings up the operands of later steps that are to be staged here. They stay as ordinary cells,
+// which those steps will find in place.
+fn Planner.stage(self, edit shuffle: Shuffle, position: Position) {
+  liveness = @problem.liveness
+  stagings = @problem.stagings.get(position) else return
+  for early in stagings {
+    if not @choices.tweaks.has(:stage(early)) { continue }
+    consumer = @problem.function.blocks[position.block].steps[early.consumer.step]
+    cells = consumer.operands[..early.count].map(operand => Cell.value(operand))
+    spent = liveness.endings(early.consumer).last_uses
+    operands.bring_up(edit shuffle, cells, spent, variable => liveness.wait(position, variable))
   }
 }
 

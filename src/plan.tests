@@ -3,10 +3,7 @@ import ./parser
 
 fn plan_of(script: Str, reach: Reach = 4) -> Plan {
   functions = lower.lower(parser.parse(script))
-  Plan.of(
-    Problem { function: functions[0], liveness: Liveness.of(functions[0]), reach },
-    Choices {},
-  )
+  Plan.of(Problem(functions[0], reach), Choices {})
 }
 
 // The moves in each block.

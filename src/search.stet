@@ -53,6 +53,10 @@ fn Search.try_everything(edit self) {
   for block in busiest_first {
     for at, step in function.blocks[block].steps {
       position = Position { block, step: at }
+      if @problem.stagings.get(position) is some(stagings) {
+        for staging in stagings { @toggle(:stage(staging)) }
+      }
+
       if step.action is :binary(operator) and operator.mirrored() is not none {
         @toggle(:reorder(position))
       }

@@ -1,5 +1,4 @@
 import ./code { Move, Reach }
-import ./liveness { Liveness }
 import ./lower
 import ./parser
 import ./random_scripts
@@ -7,7 +6,7 @@ import ./random_scripts
 // The moves in each block of the script's first function.
 fn moves_in(script: Str, reach: Reach = 4) -> List<List<Move>> {
   functions = lower.lower(parser.parse(script))
-  problem = Problem { function: functions[0], liveness: Liveness.of(functions[0]), reach }
+  problem = Problem(functions[0], reach)
   best_plan(problem).blocks.map(block => block.steps.flat_map(step => step.moves))
 }
 
@@ -33,13 +32,20 @@ test "a value that would sink too deep is stored once, before the loop" {
   expect stores[0] > 0 and stores[1..].sum() == 0
 }
 
+test "an operand goes ahead of one that takes work" {
+  expect moves_in("fn f(a, b) \{ return 100 - (a + 1) * 2, a, b }")[0].first_items(2)
+    == [:push(100), :dup(3)]
+  expect moves_in("fn f(a) \{ return 1, 2, 3, -4 * 5, 6 }", reach: 2)
+    == [[:drop, :push(1), :push(2), :push(3), :push(-4), :push(5), :push(6)]]
+}
+
 test "the search makes random functions cheaper" {
   set_time_limit(120s)
   reach = each(2, 4)
   var first = 0, best = 0
   for seed in 0..20 {
     for function in lower.lower(parser.parse(random_scripts.script(seed, 4))) {
-      problem = Problem { function, liveness: Liveness.of(function), reach }
+      problem = Problem(function, reach)
       first += Plan.of(problem, Choices {}).cost(problem)
       best += best_plan(problem).cost(problem)
     }
