@@ -1,5 +1,10 @@
+import random
+import ./assemble
+import ./check
+import ./code { Program }
 import ./lower
 import ./parser
+import ./random_scripts
 
 fn plan_of(script: Str, reach: Reach = 4) -> Plan {
   functions = lower.lower(parser.parse(script))
@@ -39,4 +44,51 @@ test "memory is used only when the reach is too short" {
   script = "fn f(a, b, c) \{ return a - c - b + a }"
   expect not moves_in(script, reach: 3)[0].any(move => move is :store(_))
   expect moves_in(script, reach: 2)[0].any(move => move is :store(_))
+}
+
+// Makes choices that the search would never keep, as well as those that it would.
+fn random_choices(edit rng: random.Rng, problem: Problem) -> Choices {
+  function = problem.function
+  var tweaks = List.filled_by(function.variable_names.size, variable => Tweak.park(variable))
+  for block in 0..function.blocks.size {
+    for step in 0..function.blocks[block].steps.size {
+      tweaks.extend([:reorder(Position { block, step }), :keep(Position { block, step })])
+    }
+  }
+
+  for _, stagings in problem.stagings { tweaks.append(stagings.map(early => Tweak.stage(early))) }
+
+  var choices = Choices { tweaks: Set.of(rng.sample(tweaks, rng.below(tweaks.size + 1))) }
+  for block, planned in Plan.of(problem, Choices {}).blocks {
+    if function.blocks[block].role is not :loop_test { continue }
+    var start = copy planned.start
+    rng.shuffle(edit start.stack)
+    choices.loop_starts[block] = start
+  }
+
+  choices
+}
+
+test "any choices give code that passes the check" {
+  set_time_limit(120s)
+  reach = each(2, 3, 4, 7)
+  var rng = random.new(reach)
+  for seed in 0..400 {
+    functions = lower.lower(parser.parse(random_scripts.script(rng.below(1_000_000), seed % 8)))
+    routines = functions.map(function => {
+      problem = Problem(function, reach)
+      assemble.assemble(function, Plan.of(problem, random_choices(edit rng, problem)))
+    })
+
+    expect check.is_right(Program { reach, routines })
+  }
+}
+
+test "a function uses no memory if nothing can sink too deep" (seed: Int) {
+  for function in lower.lower(parser.parse(random_scripts.script(seed, 6))) {
+    plan = Plan.of(Problem(function, 1000), Choices {})
+    expect plan.blocks.all(
+      block => block.steps.all(step => not step.moves.any(move => move is :store(_)))
+    )
+  }
 }
