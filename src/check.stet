@@ -1,6 +1,6 @@
 // Decides whether stack code is right for its source, without knowing how it was planned. Each line
 // is judged from the line above it and the label that it jumps to.
-import ./code { Cell, Instruction, Layout, Line, Program, Routine }
+import ./code { Cell, Layout, Line, Move, Program, Routine }
 import ./flow { Operand, Position, Step, Variable }
 
 // Only a program that has passed the check can be listed or run.
@@ -12,6 +12,9 @@ pub fn Checked.of(take program: Program) -> Checked? {
 }
 
 pub fn is_right(program: Program) -> Bool {
+  claim never panics
+  claim terminates
+
   program.routines.all(routine => is_routine_right(program, routine))
 }
 
@@ -41,11 +44,48 @@ pub fn is_line_right(program: Program, routine: Routine, above: Line, line: Line
     :jump(to) =>
       arrives(above.layout, above.next, line) and lands(routine, line.layout, line.next, to)
     :move(move) => move.depth() <= program.reach
-      and above.layout.allows(move)
-      and arrives(above.layout.after(move), above.next, line)
+      and line.next == above.next
+      and moves(above.layout, move, line.layout)
     else => above.next is some(position)
       and routine.source.step_at(position) is some(step)
       and does_step(program, routine, above.layout, position, step, line)
+  }
+}
+
+// Whether the move can be made, and each value that's listed after it is really there.
+pub fn moves(before: Layout, move: Move, after: Layout) -> Bool {
+  height = before.stack.size
+  before.allows(move)
+    and after.stack.size == height + growth(move)
+    and after.slots.size == before.slots.size
+    and (every at in 0..after.stack.size {
+      after.stack[at] is :junk or after.stack[at] == moved_to(before, move, at)
+    })
+    and every slot in 0..after.slots.size {
+      after.slots[slot] is :junk
+        or after.slots[slot]
+          == if move == :store(slot) { before.stack[height - 1] } else { before.slots[slot] }
+    }
+}
+
+pub table growth(move: Move) -> Int {
+  :push(_) or :dup(_) or :load(_) => 1
+  :swap(_)                        => 0
+  :drop or :store(_)              => -1
+}
+
+// The cell that the move leaves at this position of the stack.
+pub fn moved_to(before: Layout, move: Move, at: Size) -> Cell {
+  require before.allows(move) and at < before.stack.size + growth(move)
+
+  height = before.stack.size
+  match move {
+    :push(number) if at == height => :value(:number(number))
+    :dup(depth) if at == height => before.stack[height - depth]
+    :load(slot) if at == height => before.slots[slot]
+    :swap(depth) if at == height - 1 => before.stack[height - depth]
+    :swap(depth) if at == height - depth => before.stack[height - 1]
+    else => before.stack[at]
   }
 }
 

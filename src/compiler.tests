@@ -1,16 +1,13 @@
 import random
 import ./code { Instruction }
 import ./interpreter { Stopped }
-import ./machine { Machine }
-import ./operators { ArithmeticError }
+import ./machine
 import ./random_scripts
 import ./syntax
 
 // Runs the script's first function.
-fn run(script: Str, take arguments: List<Int>, reach: Reach) -> List<Int> {
-  checked = compile(script, reach)
-  var machine = Machine.new(checked, 0, arguments, max_calls: 1000)
-  machine.run((_, _, _) => {})
+fn run(script: Str, arguments: [Int], reach: Reach) -> List<Int> {
+  machine.run(compile(script, reach), 0, arguments, 1000, (_, _, _) => {})
 }
 
 fn instructions(script: Str, reach: Reach = 4) -> List<Instruction> {
@@ -43,7 +40,10 @@ test "`and` and `or` stop early, and give 1 or 0" {
 }
 
 test "a value that isn't used is still worked out, and can fail" {
-  expect run("fn f(a) \{ let b = 1 / a  return a }", [0], 4) fails ArithmeticError.division_by_zero
+  expect run("fn f(a) \{ let b = 1 / a  return a }", [0], 4) fails machine.Stopped {
+    reason: :arithmetic(:division_by_zero),
+    ..,
+  }
 }
 
 test "a jump to a jump goes straight there" {
@@ -70,9 +70,9 @@ fn outcome_of_source(functions: [syntax.Function], arguments: [Int]) -> Outcome 
 }
 
 fn outcome_of_code(checked: Checked, arguments: [Int]) -> Outcome {
-  var machine = Machine.new(checked, 2, arguments, max_calls: 1000)
-  results = machine.run((_, _, _) => {}) catch ArithmeticError(error) {
-    return :stopped(Stopped { offset: machine.next_line().offset, is_overflow: error is :overflow })
+  results = machine.run(checked, 2, arguments, 1000, (_, _, _) => {}) catch stopped {
+    :arithmetic(error) = stopped.reason else fail stopped
+    return :stopped(Stopped { offset: stopped.offset, is_overflow: error is :overflow })
   }
 
   :returned(results)

@@ -69,6 +69,9 @@ pub fn Function.step_at(self, position: Position) -> read Step? {
 // Follows jumps from `start` to the next step that does some work. Returns none if there isn't one,
 // as in `while 1 {}`.
 pub fn Function.skip_jumps(self, start: Position) -> Position? {
+  claim never panics
+  claim terminates
+
   var position = start
   for _ in 0..=@blocks.size {
     step = try @step_at(position)

@@ -1,7 +1,7 @@
 // Writes stack code as text, with the stack beside each instruction.
 import scan { LineIndex }
 import ./code { Cell, Instruction, Layout, Line, Move, Program, Routine }
-import ./machine { Machine }
+import ./machine { Frame }
 
 const instruction_width = 22
 
@@ -16,7 +16,7 @@ pub fn list(program: Program, routine: Routine, script: LineIndex) -> Text {
     }
 
     contents = contents_text(routine, line.layout, (name, _) => name, (name, _) => name)
-    text.add(row(script.line_at(line.offset), line.instruction, instruction, contents))
+    text.add(row(script.line_at(line.offset), line.instruction, instruction, contents) + "\n")
   }
 
   text + summary(routine)
@@ -24,10 +24,14 @@ pub fn list(program: Program, routine: Routine, script: LineIndex) -> Text {
 
 // Returns a line of `routine` that has just run, with the numbers that the running call has now.
 // After a call or a return, that's another call than the one that the line is in.
-pub fn trace_row(routine: Routine, line: Line, machine: Machine, script: LineIndex) -> Text {
-  if line.instruction is :rename { return "" }
-  frame = machine.frame
-  running = machine.routine()
+pub fn trace_row(
+  program: Program,
+  routine: Routine,
+  line: Line,
+  frame: Frame,
+  script: LineIndex,
+) -> Text {
+  running = program.routines[frame.routine]
   contents = contents_text(
     running,
     running.lines[frame.at].layout,
@@ -35,7 +39,7 @@ pub fn trace_row(routine: Routine, line: Line, machine: Machine, script: LineInd
     (name, slot) => with_number(name, frame.slots[slot]),
   )
 
-  instruction = instruction_text(machine.checked.program, routine, line.instruction)
+  instruction = instruction_text(program, routine, line.instruction)
   row(script.line_at(line.offset), line.instruction, instruction, contents)
 }
 
@@ -45,7 +49,7 @@ fn with_number(name: Str, number: Int) -> Text {
 
 fn row(line_number: Int, instruction: Instruction, text: Str, contents: Str) -> Text {
   indented = if instruction is :label(_) { "{text}" } else { "  {text}" }
-  "{"{line_number}".pad_start(4)}  {indented.pad_end(instruction_width)} {contents}\n"
+  "{"{line_number}".pad_start(4)}  {indented.pad_end(instruction_width)} {contents}"
 }
 
 // The two functions are given each cell's name and position, and return what to show for it.
@@ -120,5 +124,5 @@ fn summary(routine: Routine) -> Text {
   ]
 
   total = lines.count(line => line.instruction is not :label(_) | :rename).with_noun("instruction")
-  "      ; {total}, with {counts.join(", ")}\n"
+  "      ; {total}, with {counts.join(", ")}"
 }

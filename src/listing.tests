@@ -106,7 +106,7 @@ test "the listing of a random script runs as its source does" {
 
     program = compiler.compile(script, reach).program
     listing =
-      program.routines.map(routine => list(program, routine, LineIndex.new(script))).join("")
+      program.routines.map(routine => list(program, routine, LineIndex.new(script))).join("\n")
     var terminal = Terminal { rows: rows_of(listing), reach, stack: arguments }
     terminal.call("f2")
     expect terminal.stack == expected

@@ -1,83 +1,154 @@
-// The stack machine.
-import ./check { Checked }
-import ./code { Line, Move, Reach, Routine }
+// The stack machine. It has no checks of its own, since checked code is proved not to need them.
+part machine_proof
 
-pub type TooManyCalls {}
+import ./check { Checked }
+import ./code { Cell, Instruction, Layout, Line, Move, Program, Reach, Routine }
+import ./flow { Operand, Position, Step }
+import ./meaning { Call, Caller, Calls, State, Steps, Values }
+import ./operators { ArithmeticError, Binary, Unary }
+
+pub type Reason = arithmetic(ArithmeticError) | too_many_calls
+
+// `offset` is where in the script the instruction came from.
+pub data Stopped { reason: Reason, offset: Size }
 
 // One call's part of the stack, and its slots. `at` is the line that it did last.
 pub data Frame { routine: Size, at: Size = 0, stack: List<Int>, slots: List<Int> }
 
-pub type Machine {
-  pub readonly checked: read Checked,
-  pub readonly frame: Frame,
-  pub readonly callers: List<Frame>,  // each is at its call, and has handed over the arguments
-  max_calls: Int,
-}
+// Each caller is at its call, and has handed over the arguments.
+type Machine { frame: Frame, callers: List<Frame> = [] }
 
-// `max_calls` is how many calls may be in progress at once.
-pub fn Machine.new(
+// Calls a routine, and returns all that it leaves on the stack. `max_calls` is how many calls may
+// be in progress at once. `watch` sees each line that's done, its routine, and the running frame
+// after it.
+pub fn run(
   checked: Checked,
   routine: Size,
-  take arguments: List<Int>,
+  arguments: [Int],
   max_calls: Int,
-) -> Machine {
+  watch: fn(Routine, Line, Frame),
+) -> List<Int> {
   require routine < checked.program.routines.size
   require arguments.size == checked.program.routines[routine].source.parameter_count
 
-  frame = Frame.new(checked.program.routines, routine, arguments)
-  Machine { checked, frame, callers: [], max_calls }
-}
+  spec routines = checked.program.routines
+  spec start = Calls { running: meaning.called(routines, routine, arguments), callers: [] }
 
-fn Frame.new(routines: [Routine], routine: Size, take arguments: List<Int>) -> Frame {
-  slot_count = routines[routine].lines[0].layout.slots.size
-  Frame { routine, stack: arguments, slots: List.filled(slot_count, 0) }
-}
+  // The code returns just what its source does, and fails only as its source does.
+  claim if succeeds { meaning.reaches(routines, start, :returned(result)) }
+  claim if fails Stopped { reason: :arithmetic(error), .. } {
+    meaning.reaches(routines, start, :failed(error))
+  }
 
-pub fn Machine.routine(self) -> read Routine { @checked.program.routines[@frame.routine] }
-
-// The line that `step` will do, or that it has failed at.
-pub fn Machine.next_line(self) -> read Line { @routine().lines[@frame.at + 1] }
-
-// Runs until the first call returns, and returns what it leaves on the stack. `watch` sees each
-// line along with the machine after it.
-pub fn Machine.run<E>(edit self, watch: fn(Routine, Line, Machine) fails E) -> List<Int> {
-  program = @checked.program
+  program = checked.program
+  var machine = Machine { frame: Frame.new(program, routine, arguments) }
+  spec var source = start
+  spec var steps = Steps { count: 0 }
   loop {
-    routine = program.routines[@frame.routine]
-    line = routine.lines[@frame.at + 1]
-    is_over = @step()
-    watch(routine, line, self)
-    if is_over { return @frame.stack }
+    invariant is_in_step(routines, machine.frame, machine.callers, source)
+    invariant steps.count >= 0 and meaning.after(routines, start, steps.count) == :going(source)
+
+    proof next_line_is_right(program, machine.frame, source.running)
+    running = program.routines[machine.frame.routine]
+    line = running.lines[machine.frame.at + 1]
+    spec outcome = followed(routines, line.instruction, source)
+    spec steps = if does_work(line.instruction) { Steps { count: steps.count + 1 } } else { steps }
+    prove meaning.after(routines, start, steps.count) == outcome
+
+    is_over = machine.step(program, max_calls, proof_only(source)) catch reason {
+      fail Stopped { reason, offset: line.offset }
+    }
+
+    watch(running, line, machine.frame)
+    if is_over { return machine.frame.stack }
+    spec source = if outcome is :going(calls) { calls } else { source }
   }
 }
 
+fn Frame.new(program: Program, routine: Size, take arguments: List<Int>) -> Frame {
+  proved require check.is_right(program) and routine < program.routines.size
+  proved require arguments.size == program.routines[routine].source.parameter_count
+  claim never panics
+  claim mirrors(program.routines, result, meaning.called(program.routines, routine, old arguments))
+
+  slot_count = program.routines[routine].lines[0].layout.slots.size
+  Frame { routine, stack: arguments, slots: List.filled(slot_count, 0) }
+}
+
 // Does one line, and returns whether it was the first call's return.
-fn Machine.step(edit self) -> Bool {
-  program = @checked.program
+fn Machine.step(edit self, program: Program, max_calls: Int, source: ProofOnly<Calls>) -> Bool {
+  proved require check.is_right(program)
+  proved require is_in_step(program.routines, @frame, @callers, source)
+
+  spec outcome =
+    followed(program.routines, next_line(program.routines, old @frame).instruction, source)
+
+  // So no instruction reaches too deep or below its own call's values, and no jump goes astray.
+  claim never panics
+  claim if succeeds and result { outcome == :returned(@frame.stack) }
+  claim if succeeds and not result {
+    outcome is :going(calls) and is_in_step(program.routines, @frame, @callers, calls)
+  }
+
+  claim if fails Reason.arithmetic(error) { outcome == :failed(error) }
+  claim if fails Reason.too_many_calls { (old @callers).size + 1 >= max_calls }
+
+  proof next_line_is_right(program, @frame, source.running)
+  spec before = @frame
   var at = @frame.at + 1
   match program.routines[@frame.routine].lines[at].instruction {
-    :label(_) | :rename => {}
-    :move(move) => @frame.move(move, program.reach)
+    :label(name) => {
+      proof label_is_sound(program, before, source, name)
+    }
+    :rename => {
+      proof rename_is_sound(program, before, source)
+    }
+    :move(move) => {
+      proof move_is_allowed(program, before, source, move)
+      @frame.move(move, program.reach)
+      proof move_is_sound(program, before, source, move, @frame)
+    }
     :unary(operator) => {
+      proof unary_is_sound(program, before, source, operator)
       top = @frame.stack.size - 1
-      @frame.stack[top] = operator.apply(@frame.stack[top])
+      @frame.stack[top] = operator.apply(@frame.stack[top]) catch e { fail Reason.arithmetic(e) }
     }
     :binary(operator) => {
+      proof binary_is_sound(program, before, source, operator)
       top = @frame.stack.size - 1
-      @frame.stack[top - 1] = operator.apply(@frame.stack[top - 1], @frame.stack[top])
+      @frame.stack[top - 1] = operator.apply(@frame.stack[top - 1], @frame.stack[top]) catch e {
+        fail Reason.arithmetic(e)
+      }
+
       @frame.stack.truncate(top)
     }
-    :jump(to) => at = to
-    :jump_if(is_zero, to) => if (@frame.pop() == 0) == is_zero { at = to }
+    :jump(to) => {
+      proof jump_is_sound(program, before, source, to)
+      at = to
+    }
+    :jump_if(is_zero, to) => {
+      proof branch_is_sound(program, before, source, is_zero, to)
+      if (@frame.pop() == 0) == is_zero { at = to }
+    }
     :call(routine) => {
-      if @callers.size + 1 >= @max_calls { fail TooManyCalls {} }
+      proof call_is_sound(program, before, source, routine)
+      if @callers.size + 1 >= max_calls { fail Reason.too_many_calls }
       count = program.routines[routine].source.parameter_count
       arguments = @frame.stack.split_off(@frame.stack.size - count)
       @frame.at = at
-      @callers.push(replace(edit @frame, Frame.new(program.routines, routine, arguments)))
+      proof one_more_waits(
+        program.routines,
+        @callers,
+        source.callers,
+        @frame,
+        waiting(program.routines, source.running),
+        routine,
+      )
+      @callers.push(replace(edit @frame, Frame.new(program, routine, arguments)))
       return false
     }
     :finish => {
+      proof return_is_sound(program, before, @callers, source)
       caller = @callers.pop() else return true
       finished = replace(edit @frame, caller)
       @frame.stack.extend(finished.stack)
@@ -91,6 +162,7 @@ fn Machine.step(edit self) -> Bool {
 
 fn Frame.move(edit self, move: Move, reach: Reach) {
   require move.depth() <= reach
+  claim has_moved(old self, move, self) and @routine == old @routine and @at == old @at
 
   height = @stack.size
   match move {

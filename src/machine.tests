@@ -1,14 +1,8 @@
-import ./operators { ArithmeticError }
 import ./samples
 
-fn results(
-  take program: code.Program,
-  take arguments: List<Int>,
-  max_calls: Int = 10,
-) -> List<Int> {
+fn results(take program: code.Program, arguments: [Int], max_calls: Int = 10) -> List<Int> {
   checked = Checked.of(program) else panic("the sample is right")
-  var machine = Machine.new(checked, 0, arguments, max_calls)
-  machine.run((_, _, _) => {})
+  run(checked, 0, arguments, max_calls, (_, _, _) => {})
 }
 
 test "both sides of a branch leave only the result" {
@@ -18,12 +12,18 @@ test "both sides of a branch leave only the result" {
 }
 
 test "an operator that fails stops the run" {
-  expect results(samples.division(), [1, 0]) fails ArithmeticError.division_by_zero
+  expect results(samples.division(), [1, 0]) fails Stopped {
+    reason: :arithmetic(:division_by_zero),
+    ..,
+  }
 }
 
 test "calls nest as deeply as they're allowed to" {
   expect results(samples.countdown(), [9], max_calls: 10) == [0]
-  expect results(samples.countdown(), [10], max_calls: 10) fails TooManyCalls {}
+  expect results(samples.countdown(), [10], max_calls: 10) fails Stopped {
+    reason: :too_many_calls,
+    ..,
+  }
 }
 
 test "each move puts values where its name says" {

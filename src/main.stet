@@ -7,8 +7,7 @@ import ./check { Checked }
 import ./code { Reach }
 import ./compiler
 import ./listing
-import ./machine { Machine, TooManyCalls }
-import ./operators { ArithmeticError }
+import ./machine
 import ./syntax { ScriptError }
 
 // Compiles functions with named variables into code for a small stack machine.
@@ -69,12 +68,10 @@ fn Script.compile(self, reach: Reach) -> Checked {
 fn list(script: Script, reach: Reach) {
   checked = script.compile(reach)
   lines = LineIndex.new(script.text)
-  io.with_stdout(
-    add => for at, routine in checked.program.routines {
-      if at > 0 { add("\n") }
-      add(listing.list(checked.program, routine, lines))
-    }
-  )
+  for at, routine in checked.program.routines {
+    if at > 0 { Console.print("") }
+    Console.print(listing.list(checked.program, routine, lines))
+  }
 }
 
 // Returns the routine to call, if the script has it and it takes that many numbers.
@@ -98,23 +95,27 @@ fn find_routine(checked: Checked, request: Run) -> Size {
 fn run(script: Script, reach: Reach, request: Run) {
   checked = script.compile(reach)
   lines = LineIndex.new(script.text)
-  var machine =
-    Machine.new(checked, find_routine(checked, request), request.numbers, request.max_calls)
-  io.with_stdout(add => {
-    results = machine.run((routine, line, after) => {
-      if request.trace { add(listing.trace_row(routine, line, after, lines)) }
-    }) catch e {
-      reason = match e {
-        ArithmeticError(error) => "{error}"
-        TooManyCalls(_) => "calls are nested more than {request.max_calls} deep (see --max-calls)"
-        io.Error(error) => fail error
+  routine = find_routine(checked, request)
+  results = machine.run(
+    checked,
+    routine,
+    request.numbers,
+    request.max_calls,
+    (running, line, frame) => {
+      if request.trace and line.instruction is not :rename {
+        Console.print(listing.trace_row(checked.program, running, line, frame, lines))
       }
-
-      fail script.failure(:run_stopped, machine.next_line().offset, reason)
+    },
+  ) catch stopped {
+    reason = match stopped.reason {
+      :arithmetic(error) => "{error}"
+      :too_many_calls => "calls are nested more than {request.max_calls} deep (see --max-calls)"
     }
 
-    add("{results.map(number => "{number}").join(" ")}\n")
-  })
+    fail script.failure(:run_stopped, stopped.offset, reason)
+  }
+
+  Console.print(results.map(number => "{number}").join(" "))
 }
 
 fn main() -> u8 {
@@ -124,12 +125,8 @@ fn main() -> u8 {
       :list(file) => list(Script.read(file), options.reach)
       :run(request) => run(Script.read(request.file), options.reach, request)
     }
-  } catch e {
-    return match e {
-      Failure(failure) =>
-        io.report(failure.trouble.exit_code, "stacker: {system.unquoted_line(failure.message)}")
-      io.Error(error) => io.report(4, "stacker: the output is incomplete: {error}")
-    }
+  } catch failure {
+    return io.report(failure.trouble.exit_code, "stacker: {system.unquoted_line(failure.message)}")
   }
 
   0
