@@ -104,7 +104,6 @@ fn Machine.step(edit self, program: Program, max_calls: Int, source: ProofOnly<C
       proof rename_is_sound(program, before, source)
     }
     :move(move) => {
-      proof move_is_allowed(program, before, source, move)
       @frame.move(move, program.reach)
       proof move_is_sound(program, before, source, move, @frame)
     }
@@ -136,14 +135,6 @@ fn Machine.step(edit self, program: Program, max_calls: Int, source: ProofOnly<C
       count = program.routines[routine].source.parameter_count
       arguments = @frame.stack.split_off(@frame.stack.size - count)
       @frame.at = at
-      proof one_more_waits(
-        program.routines,
-        @callers,
-        source.callers,
-        @frame,
-        waiting(program.routines, source.running),
-        routine,
-      )
       @callers.push(replace(edit @frame, Frame.new(program, routine, arguments)))
       return false
     }

@@ -113,41 +113,6 @@ spec fn has_moved(before: Frame, move: Move, after: Frame) -> Bool {
   }
 }
 
-proof fn names_move_with_numbers(
-  above: Layout,
-  move: Move,
-  below: Layout,
-  values: Values,
-  before: Frame,
-  after: Frame,
-) {
-  require check.moves(above, move, below), has_moved(before, move, after)
-  require describes(above, values, before.stack, before.slots)
-  claim describes(below, values, after.stack, after.slots) by { cases move }
-}
-
-proof fn renaming_keeps_it_true(
-  above: Layout,
-  step: Step,
-  below: Layout,
-  values: Values,
-  frame: Frame,
-) {
-  require check.renames(above, step, below), describes(above, values, frame.stack, frame.slots)
-  claim describes(
-    below,
-    :assigned(step.targets, meaning.numbers_of(values, step.operands), values),
-    frame.stack,
-    frame.slots,
-  )
-}
-
-proof fn operands_are_on_top(above: Layout, operands: [Operand], values: Values, frame: Frame) {
-  require check.has_on_top(above.stack, operands),
-    describes(above, values, frame.stack, frame.slots)
-  claim frame.stack[frame.stack.size - operands.size..] == meaning.numbers_of(values, operands)
-}
-
 proof fn popping_makes_room(
   above: Layout,
   operands: [Operand],
@@ -163,8 +128,6 @@ proof fn popping_makes_room(
   claim frame.stack[frame.stack.size - operands.size..]
     == meaning.numbers_of(caller.call.values, operands)
   claim awaits(below, caller, frame.stack[..frame.stack.size - operands.size], frame.slots)
-
-  operands_are_on_top(above, operands, caller.call.values, frame)
 }
 
 proof fn results_fill_it(
@@ -243,25 +206,10 @@ proof fn jump_is_sound(program: Program, frame: Frame, source: Calls, to: Size) 
   claim mirrors_with(program.routines, frame, to, frame.stack, source.running)
 }
 
-proof fn move_is_allowed(program: Program, frame: Frame, source: Calls, move: Move) {
-  require is_before(program, frame, source, :move(move))
-  claim move.depth() <= program.reach and move.depth() <= frame.stack.size
-  claim if move is :load(slot) | :store(slot) { slot < frame.slots.size }
-}
-
 proof fn move_is_sound(program: Program, frame: Frame, source: Calls, move: Move, after: Frame) {
   require is_before(program, frame, source, :move(move))
   require has_moved(frame, move, after), after.routine == frame.routine
   claim mirrors_with(program.routines, after, frame.at + 1, after.stack, source.running)
-
-  names_move_with_numbers(
-    last_line(program.routines, frame).layout,
-    move,
-    next_line(program.routines, frame).layout,
-    source.running.values,
-    frame,
-    after,
-  )
 }
 
 spec fn has_step(routines: [Routine], call: Call) -> Bool {
@@ -290,15 +238,6 @@ spec fn waiting(routines: [Routine], call: Call) -> Caller {
 proof fn rename_is_sound(program: Program, frame: Frame, source: Calls) {
   require is_before(program, frame, source, :rename)
   claim goes_on(program, frame, source, frame.at + 1, frame.stack)
-
-  routines = program.routines
-  renaming_keeps_it_true(
-    last_line(routines, frame).layout,
-    step_of(routines, source.running),
-    next_line(routines, frame).layout,
-    source.running.values,
-    frame,
-  )
 }
 
 // Whether the source's next step has this answer, which the code puts on top of `rest`.
@@ -351,6 +290,8 @@ proof fn binary_is_sound(program: Program, frame: Frame, source: Calls, operator
       popping_makes_room(above, [left, right], step, below, caller, frame)
     } else {
       popping_makes_room(above, [right, left], step, below, caller, frame)
+
+      // The operands are in the other order, so the operator is the mirrored one.
       operators.mirroring_keeps_the_answer(wanted, frame.stack[top], frame.stack[top - 1])
     }
 
@@ -425,19 +366,6 @@ proof fn call_is_sound(program: Program, frame: Frame, source: Calls, callee: Si
   )
 }
 
-proof fn one_more_waits(
-  routines: [Routine],
-  frames: [Frame],
-  callers: [Caller],
-  frame: Frame,
-  caller: Caller,
-  callee: Size,
-) {
-  require all_wait(routines, frames, callers, frame.routine),
-    waits_for(routines, frame, caller, callee)
-  claim all_wait(routines, frames + [frame], callers + [caller], callee)
-}
-
 proof fn return_is_sound(program: Program, frame: Frame, frames: [Frame], source: Calls) {
   spec routines = program.routines
   spec last = frames.size - 1
@@ -457,24 +385,5 @@ proof fn return_is_sound(program: Program, frame: Frame, frames: [Frame], source
         calls.running,
       )
       and all_wait(routines, frames[..last], calls.callers, frames[last].routine)
-  }
-
-  step = step_of(routines, source.running)
-  operands_are_on_top(
-    last_line(routines, frame).layout,
-    step.operands,
-    source.running.values,
-    frame,
-  )
-  prove frame.stack == meaning.numbers_of(source.running.values, step.operands)
-  if frames.size > 0 {
-    prove waits_for(routines, frames[last], source.callers[last], frame.routine)
-    results_fill_it(
-      last_line(routines, frames[last]).layout,
-      source.callers[last],
-      frames[last].stack,
-      frames[last].slots,
-      frame.stack,
-    )
   }
 }
