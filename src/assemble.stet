@@ -33,7 +33,7 @@ pub fn assemble(source: flow.Function, plan: Plan) -> Routine {
   for at, block in order {
     if labelled.has(block) {
       label_lines[block] = assembler.lines.size
-      name = "{source.blocks[block].role.label}{label_lines.size}"
+      name = ".{source.blocks[block].role.label}{label_lines.size}"
       assembler.arrive(:label(name), block, source.blocks[block].steps[0].offset)
     }
 

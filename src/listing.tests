@@ -128,3 +128,11 @@ test "slots and assignments are shown" {
   expect listing.contains("store m0             [a b]  m0:c\n")
   expect listing.contains("; d = b              [a d]  m0:c\n")
 }
+
+test "two calls' results have different names, and no label has a function's name" {
+  script = "fn end1(n) \{ if n \{ n = end1(n - 1) + end1(0) }  return n }"
+  program = compiler.compile(script, 4).program
+  listing = list(program, program.routines[0], LineIndex.new(script))
+  expect listing.contains("[end1$2 end1$3]")
+  expect listing.contains("jz .end1 ") and listing.contains("call end1 ")
+}

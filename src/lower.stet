@@ -4,7 +4,7 @@ import ./flow { Action, Block, Operand, Role, Step, Variable }
 import ./syntax { Condition, Expression, Guarded, Name, ScriptError, Statement }
 
 // An intermediate value is named after its expression, unless that's longer than this.
-const max_name_size = 18
+const max_expression_size = 16
 
 data Signature { index: Size, parameter_count: Size, result_count: Size }
 
@@ -65,9 +65,11 @@ fn Builder.variable(edit self, name: Str) -> Variable {
   @variable_names.size - 1
 }
 
-fn Builder.temporary(edit self, expression: Str) -> Variable {
-  name = "({expression})"
-  @variable(if name.size <= max_name_size { name } else { "${@variable_names.size}" })
+// A name for the next variable that no other has.
+fn Builder.numbered(self, prefix: Str) -> Text { "{prefix}${@variable_names.size}" }
+
+fn Builder.named_after(self, expression: Str) -> Text {
+  if expression.size <= max_expression_size { "({expression})" } else { @numbered("") }
 }
 
 fn Builder.declare(edit self, names: [Name], variables: [Variable]) {
@@ -289,19 +291,19 @@ fn Builder.operand(edit self, expression: Expression, into: Variable? = none) ->
     :variable(name) => :variable(@look_up(name))
     :call(name, arguments) => {
       step = @call(name, arguments, 1)
-      @compute(step, into, "{name.text}...")
+      @compute(step, into, @numbered(name.text))
     }
     :unary(operator, offset, inner) => {
       value = @operand(inner)
       step = Step { action: :unary(operator), operands: [value], offset }
-      @compute(step, into, "{operator.symbol}{@name_of(value)}")
+      @compute(step, into, @named_after("{operator.symbol}{@name_of(value)}"))
     }
     :chain(first, links) => {
       var left = @operand(first)
       for index, link in links {
         right = @operand(link.operand)
         step = Step { action: :binary(link.operator), operands: [left, right], offset: link.offset }
-        name = "{@name_of(left)}{link.operator.symbol}{@name_of(right)}"
+        name = @named_after("{@name_of(left)}{link.operator.symbol}{@name_of(right)}")
         left = @compute(step, if index == links.size - 1 { into } else { none }, name)
       }
 
@@ -316,7 +318,7 @@ fn Builder.operand(edit self, expression: Expression, into: Variable? = none) ->
 }
 
 fn Builder.compute(edit self, take step: Step, into: Variable?, name: Str) -> Operand {
-  target = into else @temporary(name)
+  target = into else @variable(name)
   @add(Step { ..step, targets: [target] })
   :variable(target)
 }
@@ -329,7 +331,7 @@ fn Builder.truth(
   name: Str,
   offset: Size,
 ) -> Operand {
-  target = into else @temporary(name)
+  target = into else @variable(@numbered(name))
   @begin(:then, outcomes.yes)
   @add(Step { action: :assign, operands: [:number(1)], targets: [target], offset })
   yes = @leave(offset)

@@ -32,7 +32,7 @@ fn complaint(body: Str) -> Text {
 
 test "an expression becomes steps in the order that it was written" {
   expect outline("fn f(a, b) \{ a = a * b - f(b, -a)  return a }")
-    == ["(a*b) = mul a b; (-a) = neg a; (f...) = f b (-a); a = sub (a*b) (f...); return a"]
+    == ["(a*b) = mul a b; (-a) = neg a; f$4 = f b (-a); a = sub (a*b) f$4; return a"]
 }
 
 test "a branch that leads to a join gets a block on the way" {

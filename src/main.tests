@@ -35,10 +35,10 @@ test "list shows the stack beside every instruction" with scenarios {
   with_tool(() => {
     expect run_command("list discount") == printed([
       "   2  discount:              [total member]",
-      "   2    jz end1              [total]",
+      "   2    jz .end1             [total]",
       "   2    push 100             [total 100]",
       "   2    sub                  [total]",
-      "   3  end1:                  [total]",
+      "   3  .end1:                 [total]",
       "   3    ret                  [total]",
       "      ; 4 instructions, with 0 copies, 0 swaps, 0 stores, 0 loads",
     ])

@@ -15,7 +15,7 @@ fn depth(n) {
 }
 END
 
-"$PROGRAM" list script | grep -q 'jump while1'
+"$PROGRAM" list script | grep -q 'jump \.while1'
 test "$("$PROGRAM" run script sum_to 1000000 --reach 2)" = 500000500000
 test "$("$PROGRAM" run script depth 99999)" = 99999
 
