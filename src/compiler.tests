@@ -112,3 +112,19 @@ test "any arguments give the same numbers, or fail at the same operator" (
 ) {
   _ = expect_same_outcomes(seed, reach, [copy arguments[..]])
 }
+
+const menu: [u8] = embed "../examples/menu.price"
+
+test "a damaged script is compiled or refused, and never crashes the compiler" (
+  position: u16,
+  length: u8,
+  patch: Text,
+) {
+  start = Int(position) % menu.size
+  end = min(start + Int(length) % 12, menu.size)
+  script = concat([menu[..start], patch, menu[end..]]).utf8_lossy()
+  _ = compile(script, 3) catch syntax.ScriptError(error) {
+    expect error.offset <= script.size
+    return
+  }
+}
