@@ -21,3 +21,21 @@ SPEC.md leaves these open. Each has the answer that the program follows today.
 5. The names that are listed beside an instruction are what the stack really holds.
 6. Every valid script compiles, however short the reach, and memory is used only by a function in
    which a value would sink too deep.
+
+## Other rules
+- Operators and calls run in the order that they're written, even if their value isn't used. Only
+  the order of the operands on the stack is the compiler's to pick.
+- A variable can't be declared while another of the same name is in scope.
+- A statement that follows `return`, `break` or `continue`, or a loop that never ends, is an error.
+  Only a `while` on a plain number other than 0 counts as never ending by itself.
+- A function has at least one result. A call that has several can only be the whole right side of a
+  `let` or an assignment.
+- Comparisons don't chain, so `a < b < c` is an error.
+- Blocks and expressions nest at most 500 deep, to protect the compiler's own stack. Long sums and
+  `else if` chains don't count as nesting.
+- Only a script's first mistake is reported.
+- A loop that never ends runs until it's interrupted.
+- A path into a label may still have a name for a place that the label lists as `_`.
+- In choosing between plans, a load or a store counts as three other moves, and a move in a loop
+  as eight outside it. The search has a fixed budget for each function, so the same script always
+  gets the same code, and a very large function gets less tuning.
