@@ -66,14 +66,30 @@ pub fn Function.step_at(self, position: Position) -> read Step? {
   block.steps.get(position.step)
 }
 
+// Where the function is after this many steps from `start`, if each of them is a jump.
+pub spec fn Function.after_jumps(self, start: Position, count: Int) -> Position? {
+  if count <= 0 { return start }
+  step = try @step_at(try @after_jumps(start, count - 1))
+  if step.action is :jump(block) { Position { block } } else { none }
+}
+
 // Follows jumps from `start` to the next step that does some work. Returns none if there isn't one,
 // as in `while 1 {}`.
 pub fn Function.skip_jumps(self, start: Position) -> Position? {
   claim never panics
   claim terminates
 
+  // The check and the steps' meaning both rely on this, so neither would notice a mistake in it.
+  claim if result is some(found) {
+    @step_at(found) is some(step)
+      and step.action is not :jump(_)
+      and any count in 0..=@blocks.size { @after_jumps(start, count) == found }
+  }
+
   var position = start
-  for _ in 0..=@blocks.size {
+  for count in 0..=@blocks.size {
+    invariant @after_jumps(start, count) == position
+
     step = try @step_at(position)
     :jump(block) = step.action else return position
     position = Position { block }

@@ -231,7 +231,7 @@ spec fn waiting(routines: [Routine], call: Call) -> Caller {
   require has_step(routines, call)
 
   position = call.next else Position { block: 0 }
-  next = routines[call.function].source.skip_jumps(position.following())
+  next = routines[call.function].source.skip_jumps(Position { ..position, step: position.step + 1 })
   Caller { call: Call { ..call, next }, targets: step_of(routines, call).targets }
 }
 

@@ -60,7 +60,8 @@ pub spec fn advance(routines: [Routine], calls: Calls) -> State {
   position = calls.running.next else return :stuck
   step = routine.source.step_at(position) else return :stuck
   numbers = numbers_of(calls.running.values, step.operands)
-  onward = Call { ..calls.running, next: routine.source.skip_jumps(position.following()) }
+  below = Position { block: position.block, step: position.step + 1 }
+  onward = Call { ..calls.running, next: routine.source.skip_jumps(below) }
   waiting = Caller { call: onward, targets: step.targets }
   match step.action {
     :assign => :going(Calls { ..calls, running: resumed(waiting, numbers) })
