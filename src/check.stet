@@ -11,6 +11,15 @@ pub fn Checked.of(take program: Program) -> Checked? {
   if is_right(program) { Checked { program } } else { none }
 }
 
+// What the check is for, in the spec's own terms. This covers every line, whether or not it runs.
+pub proof fn nothing_reaches_too_deep(checked: Checked) {
+  claim every routine in checked.program.routines {
+    every line in routine.lines {
+      if line.instruction is :move(:dup(depth) | :swap(depth)) { depth <= checked.program.reach }
+    }
+  }
+}
+
 pub fn is_right(program: Program) -> Bool {
   claim never panics
   claim terminates

@@ -33,6 +33,16 @@ type CallLimit = Int where it >= 1
 Options is cli.Cli { reach as "-r --reach N", command as "COMMAND" }
 Run is cli.Cli { file as "FILE", function as "FUNCTION", numbers as "NUMBER" }
 
+// All code that's listed or run has passed the check, for the reach that the command line gave.
+claim before listing.list(program, _, _) {
+  check.is_right(program)
+    and any cli.read<Options>(_, _, _, _, _) returned options { program.reach == options.reach }
+}
+
+claim before machine.run(checked, _, _, _, _) {
+  any cli.read<Options>(_, _, _, _, _) returned options { checked.program.reach == options.reach }
+}
+
 table Trouble | exit_code: u8 {
   bad_script  | 1
   bad_request | 2

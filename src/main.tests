@@ -45,6 +45,26 @@ test "list shows the stack beside every instruction" with scenarios {
   })
 }
 
+// Returns a function that does without memory only if the machine can reach this deep.
+fn needing_reach(depth: Int) -> Text {
+  names = List.filled_by(depth, at => "v{at}").join(", ")
+  "fn f({names}) \{ return {names}, v0 }"
+}
+
+test "the code reaches as deep as it's asked to and no deeper, which is 4 by default"
+    with scenarios {
+  (option, reach) = each(("", 4), ("--reach 2", 2), ("-r 3", 3), ("--reach 5", 5), ("-r 9", 9))
+  depth = each(reach, reach + 1)
+  numbers = "1 ".repeat(depth)
+  with_tool(() => {
+    for command in ["list -", "run - f {numbers} --trace"] {
+      output = run_command("{command} {option}", input: needing_reach(depth)).stdout
+      expect output.contains(" dup {reach} ") and not output.contains(" dup {reach + 1} ")
+      expect output.contains(" store ") == (depth > reach)
+    }
+  })
+}
+
 test "a trace shows the numbers, and follows calls" with scenarios {
   script = "fn f(a) \{ let b = g(5)  return a + b }\nfn g(c) \{ return -c }"
   with_tool(() => {
