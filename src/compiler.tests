@@ -70,7 +70,9 @@ fn outcome_of_source(functions: [syntax.Function], arguments: [Int]) -> Outcome 
 }
 
 fn outcome_of_code(checked: Checked, arguments: [Int]) -> Outcome {
-  results = machine.run(checked, 2, arguments, 1000, (_, _, _) => {}) catch stopped {
+  routine = checked.program.routines.find_where(routine => routine.source.name == "f2")
+    else panic("a random script has an `f2`")
+  results = machine.run(checked, routine, arguments, 1000, (_, _, _) => {}) catch stopped {
     :arithmetic(error) = stopped.reason else fail stopped
     return :stopped(Stopped { offset: stopped.offset, is_overflow: error is :overflow })
   }

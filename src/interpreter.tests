@@ -18,12 +18,16 @@ pub fn call(script: [Function], name: Str, arguments: [Int]) -> List<Int> {
 }
 
 fn run(script: [Function], statements: [Statement], edit variables: Variables) -> Ending {
+  outer = variables.keys()
+  var ending = Ending.normal
   for statement in statements {
     ending = run_one(script, statement, edit variables)
-    if ending is not :normal { return ending }
+    if ending is not :normal { break }
   }
 
-  :normal
+  // What the block declared ends with it.
+  variables.retain((name, _) => outer.has(name))
+  ending
 }
 
 fn run_one(script: [Function], statement: Statement, edit variables: Variables) -> Ending {

@@ -1,37 +1,84 @@
 // Makes valid scripts that always finish, with every kind of statement and many values live at
 // once.
 import random
+import ./lower
+import ./parser
 
-data Callee { name: Text, parameter_count: Int, result_count: Int }
+// A function that recurses has one more parameter, `depth`, at the position `depth_at`. It makes no
+// calls once that's down to 0.
+data Callee { name: Text, parameter_count: Int, result_count: Int, depth_at: Int? }
 
 type Writer {
   rng: random.Rng,
-  callees: List<Callee> = [],  // the functions so far, which later ones may call
-  variables: List<Text> = [],  // those in scope, apart from the loops' counters
-  names_used: Int = 0,
+  callees: List<Callee> = [],  // those that may be called from here
+  variables: List<Text> = [],  // those in scope, apart from the loops' counters and `depth`
+  names_in_scope: Int = 0,     // a name is free again once its block has ended
   result_count: Int = 0,
+  has_depth: Bool = false,
 }
 
-// The last function is called `f2`, and has this many parameters.
+// The function to call is `f2`, which has this many parameters. It may call `f0` and `f1`, and the
+// three are written in any order.
 pub fn script(seed: Int, parameter_count: Int) -> Text {
   var writer = Writer { rng: random.new(seed) }
-  helpers = writer.function("f0", writer.rng.below(7)) + writer.function("f1", writer.rng.below(4))
-  helpers + writer.function("f2", parameter_count)
+  recurses = writer.rng.chance(0.4)
+  helpers: List<Callee> = [
+    writer.callee("f0", writer.rng.below(7), recurses),
+    writer.callee("f1", writer.rng.below(4), recurses),
+  ]
+
+  var functions = List.filled_by(
+    helpers.size,
+    at => writer.function(helpers[at], helpers[..if recurses { helpers.size } else { at }]),
+  )
+
+  functions.push(writer.function(writer.callee("f2", parameter_count, false), helpers))
+  writer.rng.shuffle(edit functions)
+  functions.join("")
 }
 
-fn Writer.function(edit self, name: Str, parameter_count: Int) -> Text {
-  @variables = @fresh_names(parameter_count)
-  @result_count = if @rng.chance(0.5) { 1 } else { @rng.between(2, 6) }
-  heading = "fn {name}({@variables.join(", ")})"
-  body = @statements(@rng.below(8), depth: 2, is_in_loop: false)
-  text = "{heading} \{\n{body}{@finish()}}\n"
-  @callees.push(Callee { name, parameter_count, result_count: @result_count })
-  text
+fn Writer.callee(edit self, name: Str, parameter_count: Int, recurses: Bool) -> Callee {
+  Callee {
+    name,
+    parameter_count,
+    result_count: if @rng.chance(0.5) { 1 } else { @rng.between(2, 6) },
+    depth_at: if recurses { @rng.between(0, parameter_count) } else { none },
+  }
+}
+
+fn Writer.function(edit self, function: Callee, callees: [Callee]) -> Text {
+  @names_in_scope = 0
+  @variables = @fresh_names(function.parameter_count)
+  @result_count = function.result_count
+  @has_depth = function.depth_at is not none
+  var parameters = copy @variables, body = ""
+  if function.depth_at is some(at) {
+    parameters.insert(at, "depth")
+    @callees = []
+    body = "if depth <= 0 \{ {@finish()}}\n"
+  }
+
+  @callees = callees
+  body += @statements(@rng.below(8), depth: 2, is_in_loop: false)
+  if @has_depth and @rng.choice(callees) is some(callee) {
+    body += @declared(callee.result_count, @call_of(callee, 1))
+  }
+
+  "fn {function.name}({parameters.join(", ")}) \{\n{body}{@ending()}}\n"
 }
 
 fn Writer.fresh_names(edit self, count: Int) -> List<Text> {
-  @names_used += count
-  List.filled_by(count, at => "v{@names_used - count + at}")
+  @names_in_scope += count
+  List.filled_by(count, at => "v{@names_in_scope - count + at}")
+}
+
+// The last statement of a function, which returns on every path.
+fn Writer.ending(edit self) -> Text {
+  match @rng.below(10) {
+    0 => "if {@expression(1)} \{\n{@finish()}} else \{\n{@finish()}}\n"
+    1 => "while 1 \{\n{@statements(1, depth: 1, is_in_loop: false)}{@finish()}}\n"
+    else => @finish()
+  }
 }
 
 fn Writer.finish(edit self) -> Text { "return {@expressions(@result_count, 1)}\n" }
@@ -52,7 +99,10 @@ fn Writer.statements(edit self, count: Int, depth: Int, is_in_loop: Bool) -> Tex
 
 fn Writer.declaration(edit self) -> Text {
   count = @target_count()
-  values = @values(count)
+  @declared(count, @values(count))
+}
+
+fn Writer.declared(edit self, count: Int, values: Str) -> Text {
   names = @fresh_names(count)
   @variables.extend(names)
   "let {names.join(", ")} = {values}\n"
@@ -75,7 +125,7 @@ fn Writer.values(edit self, count: Int) -> Text {
 
 // With `may_leave`, the block might end by jumping away.
 fn Writer.block(edit self, depth: Int, is_in_loop: Bool, may_leave: Bool) -> Text {
-  outer = @variables.size
+  (variable_count, name_count) = (@variables.size, @names_in_scope)
   var text = @statements(@rng.below(4), depth, is_in_loop)
   if may_leave {
     text += match @rng.below(8) {
@@ -86,7 +136,8 @@ fn Writer.block(edit self, depth: Int, is_in_loop: Bool, may_leave: Bool) -> Tex
     }
   }
 
-  @variables.truncate(outer)
+  @variables.truncate(variable_count)
+  @names_in_scope = name_count
   text
 }
 
@@ -139,5 +190,29 @@ fn Writer.expression(edit self, depth: Int) -> Text {
 
 fn Writer.call(edit self, result_count: Int, depth: Int) -> Text? {
   callee = try @rng.choice(@callees.filter(candidate => candidate.result_count == result_count))
-  "{callee.name}({@expressions(callee.parameter_count, depth)})"
+  @call_of(callee, depth)
+}
+
+fn Writer.call_of(edit self, callee: Callee, depth: Int) -> Text {
+  var arguments = List.filled_by(callee.parameter_count, _ => @expression(depth))
+  if callee.depth_at is some(at) {
+    arguments.insert(at, if @has_depth { "depth - 1" } else { "{@rng.between(1, 2)}" })
+  }
+
+  "{callee.name}({arguments.join(", ")})"
+}
+
+test "the scripts often recurse, call later functions and declare a name again" {
+  var calls_itself = 0, calls_later = 0, declares_again = 0
+  for seed in 0..100 {
+    for index, function in lower.lower(parser.parse(script(seed, 3))) {
+      actions = function.blocks.flat_map(block => block.steps.map(step => step.action))
+      names = function.variable_names.filter(name => name.starts_with("v"))
+      if actions.has(:call(index)) { calls_itself += 1 }
+      if actions.any(action => action is :call(callee) and callee > index) { calls_later += 1 }
+      if Set.of(names).size < names.size { declares_again += 1 }
+    }
+  }
+
+  expect calls_itself >= 30 and calls_later >= 30 and declares_again >= 30
 }
