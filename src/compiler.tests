@@ -66,7 +66,8 @@ test "variables that are in memory at different times share a slot" {
 type Outcome = returned(List<Int>) | stopped(Stopped)
 
 fn outcome_of_source(functions: [syntax.Function], arguments: [Int]) -> Outcome {
-  :returned(interpreter.call(functions, "f2", arguments) catch e { return :stopped(e) })
+  source = interpreter.run(functions, "f2", arguments) catch e { return :stopped(e) }
+  :returned(source.results)
 }
 
 fn outcome_of_code(checked: Checked, arguments: [Int]) -> Outcome {

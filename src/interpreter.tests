@@ -6,22 +6,33 @@ import ./syntax { Expression, Function, Name, Statement }
 // Where a run stopped, and why.
 pub data Stopped { offset: Size, is_overflow: Bool }
 
-type Variables = Map<Text, Int>
+pub type Variables = Map<Text, Int>
 type Ending = normal | broke | continued | returned(List<Int>)
 
-pub fn call(script: [Function], name: Str, arguments: [Int]) -> List<Int> {
-  function = script.first_where(candidate => candidate.name.text == name) else panic("no function")
+// `seen` has the running call's variables just before each binary operator, call and return.
+pub data Run { results: List<Int>, seen: List<Variables> }
+
+type Interpreter { script: [Function], seen: List<Variables> = [] }
+
+pub fn run(script: [Function], name: Str, arguments: [Int]) -> Run {
+  var interpreter = Interpreter { script }
+  results = interpreter.call(name, arguments)
+  Run { results, seen: interpreter.seen }
+}
+
+fn Interpreter.call(edit self, name: Str, arguments: [Int]) -> List<Int> {
+  function = @script.first_where(candidate => candidate.name.text == name) else panic("no function")
   var variables = Variables()
   for at, parameter in function.parameters { variables[parameter.text] = arguments[at] }
-  :returned(results) = run(script, function.body, edit variables) else panic("no return")
+  :returned(results) = @block(function.body, edit variables) else panic("no return")
   results
 }
 
-fn run(script: [Function], statements: [Statement], edit variables: Variables) -> Ending {
+fn Interpreter.block(edit self, statements: [Statement], edit variables: Variables) -> Ending {
   outer = variables.keys()
   var ending = Ending.normal
   for statement in statements {
-    ending = run_one(script, statement, edit variables)
+    ending = @statement(statement, edit variables)
     if ending is not :normal { break }
   }
 
@@ -30,13 +41,13 @@ fn run(script: [Function], statements: [Statement], edit variables: Variables) -
   ending
 }
 
-fn run_one(script: [Function], statement: Statement, edit variables: Variables) -> Ending {
+fn Interpreter.statement(edit self, statement: Statement, edit variables: Variables) -> Ending {
   match statement.kind {
     :declare(names, expressions) | :assign(names, expressions) => {
       numbers = if expressions is [:call(name, arguments)] {
-        call(script, name.text, values(script, arguments, variables))
+        @call(name.text, @handed_over(arguments, variables))
       } else {
-        values(script, expressions, variables)
+        expressions.map(expression => @value(expression, variables))
       }
 
       for at, name in names { variables[name.text] = numbers[at] }
@@ -44,16 +55,16 @@ fn run_one(script: [Function], statement: Statement, edit variables: Variables) 
     }
     :choose(arms, otherwise) => {
       for arm in arms {
-        if value(script, arm.condition.expression, variables) != 0 {
-          return run(script, arm.body, edit variables)
+        if @value(arm.condition.expression, variables) != 0 {
+          return @block(arm.body, edit variables)
         }
       }
 
-      run(script, otherwise, edit variables)
+      @block(otherwise, edit variables)
     }
     :repeat(guarded) => {
-      while value(script, guarded.condition.expression, variables) != 0 {
-        ending = run(script, guarded.body, edit variables)
+      while @value(guarded.condition.expression, variables) != 0 {
+        ending = @block(guarded.body, edit variables)
         if ending is :broke { break }
         if ending is :returned(_) { return ending }
       }
@@ -62,31 +73,39 @@ fn run_one(script: [Function], statement: Statement, edit variables: Variables) 
     }
     :leave_loop => :broke
     :restart_loop => :continued
-    :finish(expressions) => :returned(values(script, expressions, variables))
+    :finish(expressions) => :returned(@handed_over(expressions, variables))
   }
 }
 
-fn values(script: [Function], expressions: [Expression], variables: Variables) -> List<Int> {
-  expressions.map(expression => value(script, expression, variables))
+// Works out a call's arguments or results.
+fn Interpreter.handed_over(
+  edit self,
+  expressions: [Expression],
+  variables: Variables,
+) -> List<Int> {
+  numbers = expressions.map(expression => @value(expression, variables))
+  @seen.push(variables)
+  numbers
 }
 
-fn value(script: [Function], expression: Expression, variables: Variables) -> Int {
+fn Interpreter.value(edit self, expression: Expression, variables: Variables) -> Int {
   match expression {
     :number(number) => number
     :variable(name) => variables.get(name.text) else panic("no variable")
-    :call(name, arguments) => call(script, name.text, values(script, arguments, variables))[0]
-    :unary(:negate, offset, inner) => operate(:subtract, 0, value(script, inner, variables), offset)
-    :unary(:is_zero, _, inner) => bit(value(script, inner, variables) == 0)
+    :call(name, arguments) => @call(name.text, @handed_over(arguments, variables))[0]
+    :unary(:negate, offset, inner) => operate(:subtract, 0, @value(inner, variables), offset)
+    :unary(:is_zero, _, inner) => bit(@value(inner, variables) == 0)
     :chain(first, links) => {
-      var total = value(script, first, variables)
+      var total = @value(first, variables)
       for link in links {
-        total = operate(link.operator, total, value(script, link.operand, variables), link.offset)
+        total = operate(link.operator, total, @value(link.operand, variables), link.offset)
+        @seen.push(variables)
       }
 
       total
     }
-    :all_of(parts) => bit(parts.all(part => value(script, part.expression, variables) != 0))
-    :any_of(parts) => bit(parts.any(part => value(script, part.expression, variables) != 0))
+    :all_of(parts) => bit(parts.all(part => @value(part.expression, variables) != 0))
+    :any_of(parts) => bit(parts.any(part => @value(part.expression, variables) != 0))
   }
 }
 
