@@ -1,5 +1,7 @@
+import ./check { Checked }
 import ./compiler
 import ./interpreter
+import ./machine
 import ./operators { Binary }
 import ./random_scripts
 import ./terminal
@@ -8,18 +10,35 @@ fn listing_of(program: Program, script: Str) -> Text {
   program.routines.map(routine => list(program, routine, LineIndex.new(script))).join("\n")
 }
 
-test "the listing of a random script runs as its source does, and its names are true" {
+fn trace_of(checked: Checked, script: Str, function: Str, arguments: [Int]) -> List<Text> {
+  program = checked.program
+  lines = LineIndex.new(script)
+  routine = program.routines.find_where(routine => routine.source.name == function)
+    else panic("no function")
+  var rows = List<Text>()
+  _ = machine.run(checked, routine, arguments, 1000, (running, line, frame) => {
+    if line.instruction is not :rename {
+      rows.push(terminal.unpadded(trace_row(program, running, line, frame, lines)))
+    }
+  })
+
+  rows
+}
+
+test "a random script's listing runs as its source does, and it and the trace show what's there" {
   set_time_limit(120s)
   reach = each(2, 3, 5)
   var compared = 0
   for seed in 0..60 {
     arguments: List<Int> = [seed, 3, 0, -2, 11]
     script = random_scripts.script(seed, arguments.size)
-    listing = listing_of(compiler.compile(script, reach).program, script)
-    terminal.expect_same_run(script, listing, reach, "f2", arguments) catch interpreter.Stopped(_) {
+    checked = compiler.compile(script, reach)
+    listing = listing_of(checked.program, script)
+    expected = terminal.run(script, listing, reach, "f2", arguments) catch interpreter.Stopped(_) {
       continue
     }
 
+    expect trace_of(checked, script, "f2", arguments) == expected
     compared += 1
   }
 

@@ -1,5 +1,6 @@
 // These tests run the real main on a simulated machine.
 import server/scenarios { CommandResult, run_command }
+import ./terminal
 
 const menu: [u8] = embed "../examples/menu.price"
 
@@ -77,6 +78,24 @@ test "a trace shows the numbers, and follows calls" with scenarios {
       "   1    ret                  [(a+b)=3]",
       "3",
     ])
+  })
+}
+
+test "the menu's listing and trace hold up on a second machine" with scenarios {
+  reach = each(2, 3, 4)
+  with_tool(() => {
+    listing = run_command("list menu --reach {reach}").stdout
+    trace = run_command("run menu bill 3 5 1 8 10 7 --reach {reach} --trace").stdout
+    expected = terminal.run(menu.utf8_lossy(), listing, reach, "bill", [3, 5, 1, 8, 10, 7])
+    expect trace.lines().map(row => terminal.unpadded(row)) == expected + ["838 3"]
+  })
+}
+
+test "a trace shows each slot's own number" with scenarios {
+  script = "fn f(a, b, c, d) \{ return a, b, c, d, a }"
+  with_tool(() => {
+    trace = run_command("run - f 5 6 7 8 --reach 2 --trace", input: script).stdout
+    expect trace.contains("dup 2                [a=5 b=6 a=5]  m0:d=8 m1:c=7\n")
   })
 }
 

@@ -4,7 +4,7 @@ import ./interpreter { Variables }
 import ./operators { Binary }
 import ./parser
 
-data Row { words: List<Text>, stack: List<Text>, slots: Map<Text, Text> }
+data Row { line: Text, words: List<Text>, stack: List<Text>, slots: Map<Text, Text> }
 
 // One call. `named` has the number that each name was last given, by a step of the source.
 data Call { base: Int, memory: Map<Text, Int> = Map(), named: Variables = Map() }
@@ -14,11 +14,13 @@ type Terminal {
   reach: Int,
   stack: List<Int>,
   to_see: List<Variables>,  // what the interpreter saw, with the next one last
+  trace: List<Text> = [],
+  unshown: Row? = none,  // it has run, but its stack isn't in the trace yet
 }
 
 // Calls a function in both the script and its listing, and expects the same of both throughout.
-// Fails if the script stops at an error.
-pub fn expect_same_run(script: Str, listing: Str, reach: Int, function: Str, arguments: [Int]) {
+// Returns the rows that its trace should have. Fails if the script stops at an error.
+pub fn run(script: Str, listing: Str, reach: Int, function: Str, arguments: [Int]) -> List<Text> {
   source = interpreter.run(parser.parse(script), function, arguments)
   var terminal = Terminal {
     rows: rows_of(listing),
@@ -27,9 +29,13 @@ pub fn expect_same_run(script: Str, listing: Str, reach: Int, function: Str, arg
     to_see: source.seen.reversed(),
   }
 
-  _ = terminal.call(function)
+  _ = terminal.call(function, is_outermost: true)
   expect terminal.stack == source.results and terminal.to_see.is_empty()
+  terminal.trace
 }
+
+// A row as `run` gives it, with one space between its words.
+pub fn unpadded(row: Str) -> Text { row.words().list().join(" ") }
 
 fn rows_of(listing: Str) -> List<Row> {
   listing.lines().filter_map(line => {
@@ -42,11 +48,8 @@ fn rows_of(listing: Str) -> List<Row> {
       slots[slot] = name
     }
 
-    Row {
-      words: instruction.words().map(word => "{word}").split_off(1),
-      stack: stack.words().map(word => "{word}"),
-      slots,
-    }
+    words = instruction.words().map(word => "{word}")
+    Row { line: words[0], words: words[1..], stack: stack.words().map(word => "{word}"), slots }
   })
 }
 
@@ -58,16 +61,18 @@ fn Terminal.label(self, name: Str, from: Size) -> Size {
 fn Terminal.pop(edit self) -> Int { @stack.pop() else panic("the stack is empty") }
 
 // Returns how many results the function leaves.
-fn Terminal.call(edit self, function: Str) -> Int {
+fn Terminal.call(edit self, function: Str, is_outermost: Bool = false) -> Int {
   entry = @label(function, 0)
   var at = entry, call = Call { base: @stack.size - @rows[entry].stack.size }
   callers = copy @stack[..call.base]
   @name_results(edit call, @rows[entry], @rows[entry].stack.size)
   @expect_listed(call, @rows[entry])
   while @rows[at].words != ["ret"] {
+    @show(call, copy @rows[at])
     above = copy @rows[at]
     at += 1
     row = copy @rows[at]
+    if row.words[0] != ";" { @unshown = row }
     goes_to = @execute(edit call, above, row)
     @expect_listed(call, row)
     expect @stack[..call.base] == callers
@@ -80,7 +85,20 @@ fn Terminal.call(edit self, function: Str) -> Int {
     }
   }
 
+  if is_outermost { @show(call, copy @rows[at - 1]) }
   @stack.size - call.base
+}
+
+// Traces the row that ran last, with the names at the row that it has led to.
+fn Terminal.show(edit self, call: Call, now: Row) {
+  ran = @unshown.take() else return
+  stack = List.filled_by(now.stack.size, at => {
+    name = now.stack[at]
+    if name.to_int() is none { "{name}={@stack[call.base + at]}" } else { name }
+  })
+
+  slots = now.slots.map((slot, name) => " {slot}:{name}={call.number_of(name)}")
+  @trace.push("{ran.line} {ran.words.join(" ")} [{stack.join(" ")}]{slots.join("")}")
 }
 
 // Returns the label to jump to, if any.
