@@ -11,6 +11,10 @@ SPEC.md leaves these open. Each has the answer that the program follows today.
   itself.
 - **May a call pass or return more values than the machine can reach?** Yes. They stay on the stack,
   and a call only decides whose they are. Whoever uses them has to dig them out.
+- **When would a value "sink too deep"?** When it does in the function's code for an unlimited
+  reach (rule 6). Such a function may use memory even though some cleverer order would do without,
+  and very rarely its code for another reach shows one. Ruling that out would take a search of
+  every order.
 
 ## Rules that must always hold
 1. The stack code gives me the same numbers as my source. If the source would overflow or divide by
@@ -20,7 +24,9 @@ SPEC.md leaves these open. Each has the answer that the program follows today.
 4. A function leaves its results behind, and nothing else.
 5. The names that are listed beside an instruction are what the stack really holds.
 6. Every valid script compiles, however short the reach, and memory is used only by a function in
-   which a value would sink too deep.
+   which a value would sink too deep. That is, if I list a function with a reach that's too long to
+   matter, it uses no memory. If no `dup` or `swap` in that listing is deeper than my machine
+   allows, it uses none on my machine either.
 
 ## Other rules
 - Operators and calls run in the order that they're written, even if their value isn't used. Only
@@ -36,6 +42,7 @@ SPEC.md leaves these open. Each has the answer that the program follows today.
 - Only a script's first mistake is reported.
 - A loop that never ends runs until it's interrupted.
 - A path into a label may still have a name for a place that the label lists as `_`.
-- In choosing between plans, a load or a store counts as three other moves, and a move in a loop
-  as eight outside it. The search has a fixed budget for each function, so the same script always
-  gets the same code, and a very large function gets less tuning.
+- In choosing between plans, one that uses no memory beats any that does. After that, a load or a
+  store counts as three other moves, and a move in a loop as eight outside it. The search has a
+  fixed budget for each function, so the same script always gets the same code, and a very large
+  function gets less tuning.

@@ -63,6 +63,43 @@ test "variables that are in memory at different times share a slot" {
     > routine.lines[0].layout.slots.size
 }
 
+fn uses_memory(code: [Instruction]) -> Bool {
+  code.any(instruction => instruction is :move(:store(_) | :load(_)))
+}
+
+test "nothing is stored if another order keeps it within reach" {
+  expect not uses_memory(instructions("fn f(a, b) \{ return a + 2 * 5, b / 100 }", reach: 2))
+}
+
+test "nothing is stored just to save swaps" {
+  script = "fn f(a, b) \{ while a \{ let c = a - (4 - b) }  return 8 - b - (6 + 6), b }"
+  expect not uses_memory(instructions(script, reach: 2))
+}
+
+// The script's first function needs no memory at the depth of its code for an unlimited reach, and
+// nor does it at a longer reach.
+fn expect_no_needless_memory(script: Str) {
+  unlimited = instructions(script, reach: Int.max_value())
+  expect not uses_memory(unlimited)
+
+  var deepest = 2
+  for instruction in unlimited {
+    if instruction is :move(:dup(depth) | :swap(depth)) { deepest = max(deepest, depth) }
+  }
+
+  for reach in [deepest, deepest + 1] { expect not uses_memory(instructions(script, reach)) }
+}
+
+test "a function uses memory only if it would otherwise go too deep" {
+  set_time_limit(120s)
+  for seed in 0..1500 { expect_no_needless_memory(random_scripts.small_script(seed)) }
+}
+
+test "a large function uses memory only if it would otherwise go too deep" (seed: Int) {
+  set_time_limit(120s)
+  expect_no_needless_memory(random_scripts.script(seed, 6))
+}
+
 type Outcome = returned(List<Int>) | stopped(Stopped)
 
 fn outcome_of_source(functions: [syntax.Function], arguments: [Int]) -> Outcome {

@@ -73,6 +73,14 @@ pub fn Plan.cost(self, problem: Problem) -> Int {
   total
 }
 
+fn Plan.has_move(self, is_wanted: fn(Move) -> Bool) -> Bool {
+  @blocks.any(block => block.steps.any(step => step.moves.any(is_wanted)))
+}
+
+pub fn Plan.uses_memory(self) -> Bool { @has_move(move => move is :store(_)) }
+
+pub fn Plan.is_within(self, reach: Reach) -> Bool { not @has_move(move => move.depth() > reach) }
+
 // Going to memory costs more than a move on the stack.
 fn price(moves: [Move]) -> Int {
   moves.sum(move => if move is :load(_) | :store(_) { 3 } else { 1 })

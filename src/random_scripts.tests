@@ -37,6 +37,16 @@ pub fn script(seed: Int, parameter_count: Int) -> Text {
   functions.join("")
 }
 
+// One function with only a few values, so that it's on the verge of fitting a short reach.
+pub fn small_script(seed: Int) -> Text {
+  var writer = Writer { rng: random.new(seed) }
+  writer.variables = writer.fresh_names(writer.rng.between(1, 4))
+  writer.result_count = writer.rng.between(1, 3)
+  parameters = writer.variables.join(", ")
+  body = writer.statements(writer.rng.below(3), depth: 1, is_in_loop: false)
+  "fn f({parameters}) \{\n{body}return {writer.expressions(writer.result_count, 2)}\n}\n"
+}
+
 fn Writer.callee(edit self, name: Str, parameter_count: Int, recurses: Bool) -> Callee {
   Callee {
     name,

@@ -1,31 +1,46 @@
 // Improves a function's plan by trial: it changes one choice, plans the function again, and keeps
-// the change if the plan is cheaper. Every plan is right, so the search can stop anywhere.
+// the change if the plan is better. Every plan is right, so the search can stop anywhere.
 import ./flow { Position, Variable }
 import ./plan { Choices, Plan, Problem, Tweak }
 import ./shuffle { Arrangement }
 
-// The search stops once its plans for one function have this many steps and cells in all. That's a
+// A search stops once its plans have this many steps and cells in all. That's a
 // fraction of a second, and a function of a hundred steps rarely needs it all.
 const max_effort = 1_000_000
 
-type Search { problem: read Problem, choices: Choices, best: Plan, cost: Int, effort: Int }
+// Whether a plan uses memory, and then its cost. So nothing is stored just to save some swaps.
+type Rank = (Bool, Int)
+
+type Search { problem: read Problem, choices: Choices, best: Plan, rank: Rank, effort: Int }
 
 pub fn best_plan(problem: Problem) -> Plan {
+  plan = searched(problem)
+  if not plan.uses_memory() { return plan }
+
+  // A search can settle on a store that another order would have avoided. With an unlimited reach
+  // it never stores anything, and the plan that it finds may be shallow enough after all.
+  unlimited = searched(Problem { ..problem, reach: Int.max_value() })
+  if unlimited.is_within(problem.reach) { unlimited } else { plan }
+}
+
+fn searched(problem: Problem) -> Plan {
   first = Plan.of(problem, Choices {})
   var search = Search {
     problem,
     choices: Choices {},
-    cost: first.cost(problem),
+    rank: rank_of(first, problem),
     effort: size(first),
     best: first,
   }
 
   loop {
-    before = search.cost
+    before = search.rank
     search.try_everything()
-    if search.cost == before { return search.best }
+    if search.rank == before { return search.best }
   }
 }
+
+fn rank_of(plan: Plan, problem: Problem) -> Rank { (plan.uses_memory(), plan.cost(problem)) }
 
 fn size(plan: Plan) -> Int {
   plan.blocks.sum(
@@ -68,13 +83,13 @@ fn Search.try_everything(edit self) {
 
 // Parking almost any of them makes room, so each is priced on its own before any is parked.
 fn Search.park_the_best(edit self, variables: [Variable]) {
-  var priced = List<(Int, Variable)>()
+  var priced = List<(Rank, Variable)>()
   for variable in variables {
     if @effort >= max_effort / 2 { break }
-    priced.push((@plan_with(@choices.toggled(:park(variable))).cost(@problem), variable))
+    priced.push((rank_of(@plan_with(@choices.toggled(:park(variable))), @problem), variable))
   }
 
-  worthwhile = priced.filter(((cost, _)) => cost < @cost).sorted()
+  worthwhile = priced.filter(((rank, _)) => rank < @rank).sorted()
   for (_, variable) in worthwhile { @toggle(:park(variable)) }
 }
 
@@ -127,10 +142,10 @@ fn Search.plan_with(edit self, choices: Choices) -> Plan {
 
 fn Search.consider(edit self, take choices: Choices) {
   plan = @plan_with(choices)
-  cost = plan.cost(@problem)
-  if cost < @cost {
+  rank = rank_of(plan, @problem)
+  if rank < @rank {
     @choices = choices
     @best = plan
-    @cost = cost
+    @rank = rank
   }
 }
