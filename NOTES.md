@@ -41,6 +41,8 @@ SPEC.md leaves these open. Each has the answer that the program follows today.
   `else if` chains don't count as nesting.
 - Only a script's first mistake is reported.
 - A loop that never ends runs until it's interrupted.
+- A variable that's called `_` is listed with a number, as in `_$0`, since `_` by itself is a value
+  that won't be used again.
 - A path into a label may still have a name for a place that the label lists as `_`.
 - In choosing between plans, one that uses no memory beats any that does. After that, a load or a
   store counts as three other moves, and a move in a loop as eight outside it. The search has a

@@ -65,3 +65,9 @@ test "two calls' results have different names, and no label has a function's nam
   expect listing.contains("[end1$2 end1$3]")
   expect listing.contains("jz .end1 ") and listing.contains("call end1 ")
 }
+
+test "a variable called `_` isn't listed as a value that won't be used" {
+  script = "fn f(_, unused) \{ return -_ }"
+  listing = listing_of(compiler.compile(script, 4).program, script)
+  expect listing.contains("[_$0 _]") and listing.contains("[(-_$0)]")
+}

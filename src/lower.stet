@@ -61,7 +61,8 @@ fn misuse(name: Name, problem: Str) -> ScriptError {
 // Variables
 
 fn Builder.variable(edit self, name: Str) -> Variable {
-  @variable_names.push(name)
+  // In a listing, a bare `_` is a value that won't be used again.
+  @variable_names.push(if name == "_" { @numbered(name) } else { name })
   @variable_names.size - 1
 }
 
