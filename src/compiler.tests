@@ -46,6 +46,12 @@ test "a value that isn't used is still worked out, and can fail" {
   }
 }
 
+test "a loop on a plain number never runs if that's 0, and otherwise runs until it's left" {
+  expect run("fn f() \{ while 0 \{ return 1 }  return 2 }", [], 4) == [2]
+  expect run("fn f(a) \{ while {each(1, 2, -1)} \{ a = a + 1  if a > 4 \{ return a } } }", [0], 4)
+    == [5]
+}
+
 test "a jump to a jump goes straight there" {
   expect instructions("fn f(a) \{ while 1 \{ a = -a  if a \{ break } }  return 1 }")
       .count(instruction => instruction is :jump(_) | :jump_if(_, _))

@@ -130,6 +130,8 @@ test "a run that stops exits with 3, and says where" with scenarios {
     expect run_command("run menu split 5 0") == refused(3, "menu:14:16: division by zero")
     expect run_command("run menu line_total 9223372036854775807 2 0")
       == refused(3, "menu:5:20: the result doesn't fit in 64 bits")
+    expect run_command("run - f -9223372036854775808", input: "fn f(a) \{ return 1 + -a }")
+      == refused(3, "<stdin>:1:22: the result doesn't fit in 64 bits")
     expect run_command("run - f --max-calls 50", input: "fn f() \{ return f() }")
       == refused(3, "<stdin>:1:17: calls are nested more than 50 deep (see --max-calls)")
   })

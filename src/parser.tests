@@ -39,6 +39,41 @@ test "operators bind in the usual order, and from the left" {
   expect regrouped("nothing + order # a comment\n") == "(nothing + order)"
 }
 
+// The plain interpreter uses this parser too, so comparing with it can't show a misread script.
+// These are README.md's operators, from the loosest.
+const levels: List<Text> = ["or", "and", "== != < <= > >=", "+ -", "* / %"]
+
+fn level_of(symbol: Str) -> Size {
+  levels.find_where(level => level.words().has(symbol)) else panic("no such operator")
+}
+
+test "every pair of operators groups as README.md says" {
+  symbols = levels.flat_map(level => level.words().map(symbol => "{symbol}"))
+  for first in symbols {
+    for second in symbols {
+      expression = "a {first} b {second} c"
+      if level_of(first) < level_of(second) {
+        expect regrouped(expression) == "(a {first} (b {second} c))"
+      } else if level_of(first) == level_of("<") and level_of(second) == level_of("<") {
+        expect complaint("fn f() \{ return {expression} }").contains("comparisons don't chain")
+      } else if first == second and first is "or" | "and" {
+        expect regrouped(expression) == "({expression})"
+      } else {
+        expect regrouped(expression) == "((a {first} b) {second} c)"
+      }
+    }
+
+    expect regrouped("-a {first} b") == "((-a) {first} b)"
+    expect regrouped("not a {first} b")
+      == if first is "or" | "and" { "((!a) {first} b)" } else { "(!(a {first} b))" }
+  }
+}
+
+test "a number reads back as itself" (number: Int) {
+  expect regrouped("{number}") == "{number}"
+  expect regrouped("a-{number}") == "(a - {number})"
+}
+
 test "a function has parameters, statements and a count of results" {
   functions = parse("fn f(a, b) \{ let c = a  while c \{ c = 0 break } return b, c }")
   expect functions.size == 1 and functions[0].parameters.map(name => name.text) == ["a", "b"]
@@ -66,4 +101,10 @@ test "deep nesting is refused, and a long run of operators isn't" {
   expect complaint(deep).ends_with("nested more than 500 levels deep")
   expect complaint("fn f() \{ {"if 1 \{".repeat(10_000)}").ends_with("levels deep")
   expect complaint("fn f() \{ return 1{" + 1".repeat(10_000)} }") == "accepted"
+}
+
+test "nesting may be exactly 500 deep" {
+  // The function's body and the returned expression are two of the levels.
+  expect complaint("fn f(a) \{ return {"-".repeat(498)}a }") == "accepted"
+  expect complaint("fn f(a) \{ return {"-".repeat(499)}a }").ends_with("500 levels deep")
 }
