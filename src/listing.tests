@@ -45,6 +45,15 @@ test "a random script's listing runs as its source does, and it and the trace sh
   expect compared > 45
 }
 
+test "a summary counts the rows above it" (seed: Int) {
+  script = random_scripts.small_script(seed)
+  rows = listing_of(compiler.compile(script, 2).program, script).lines().map(row => "{row}")
+  words = rows[..rows.size - 1].filter_map(row => row.words().get(1).map(word => "{word}"))
+  total = words.count(word => word != ";" and not word.ends_with(":"))
+  moves = ["dup", "swap", "store", "load"].map(move => words.count(word => word == move))
+  expect rows[rows.size - 1].words().filter_map(word => word.to_int()) == [total] + moves
+}
+
 test "the mnemonics are the ones that README.md gives" {
   expect Binary.all.map(operator => "{operator.symbol} {operator.mnemonic}").join(", ")
     == "+ add, - sub, * mul, / div, % rem, == eq, != ne, < lt, <= le, > gt, >= ge"

@@ -46,6 +46,25 @@ test "list shows the stack beside every instruction" with scenarios {
   })
 }
 
+test "list gives each move the line that needs it, and sets functions apart" with scenarios {
+  script = "fn one() \{ return 1 }\nfn f(a) \{ let b = -a\n  return b, a }"
+  with_tool(() => {
+    expect run_command("list -", input: script) == printed([
+      "   1  one:                   []",
+      "   1    push 1               [1]",
+      "   1    ret                  [1]",
+      "      ; 2 instructions, with 0 copies, 0 swaps, 0 stores, 0 loads",
+      "",
+      "   2  f:                     [a]",
+      "   2    dup 1                [a a]",
+      "   2    neg                  [a b]",
+      "   3    swap 2               [b a]",
+      "   3    ret                  [b a]",
+      "      ; 4 instructions, with 1 copy, 1 swap, 0 stores, 0 loads",
+    ])
+  })
+}
+
 // Returns a function that does without memory only if the machine can reach this deep.
 fn needing_reach(depth: Int) -> Text {
   names = List.filled_by(depth, at => "v{at}").join(", ")
