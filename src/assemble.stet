@@ -16,6 +16,8 @@ data Exit {
 data Branch { is_zero: Bool, to: Size }
 
 pub fn assemble(source: flow.Function, plan: Plan) -> Routine {
+  claim result.source == source
+
   var assembler = Assembler { source, plan, slots: Slots.of(plan) }
   order = List
     .filled_by(source.blocks.size, block => Size(block))

@@ -10,6 +10,11 @@ import ./search
 pub fn compile(script: Str, reach: Reach) -> Checked {
   claim if succeeds { result.program.reach == reach }
 
+  // The code was checked against this script's steps, with none left out or changed on the way.
+  claim if succeeds and parser.parse(script) returns tree and lower.lower(tree) returns functions {
+    result.program.routines.map(routine => routine.source) == functions
+  }
+
   routines = lower.lower(parser.parse(script)).map(function => {
     problem = Problem(function, reach)
     assemble.assemble(function, search.best_plan(problem))
