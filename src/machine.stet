@@ -45,10 +45,10 @@ pub fn run(
   spec var source = start
   spec var steps = Steps { count: 0 }
   loop {
+    // The heart of the proof: between any two lines, each recorded name has the source's number.
     invariant is_in_step(routines, machine.frame, machine.callers, source)
     invariant steps.count >= 0 and meaning.after(routines, start, steps.count) == :going(source)
 
-    proof next_line_is_right(program, machine.frame, source.running)
     running = program.routines[machine.frame.routine]
     line = running.lines[machine.frame.at + 1]
     spec outcome = followed(routines, line.instruction, source)

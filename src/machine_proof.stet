@@ -80,17 +80,6 @@ spec fn is_in_step(routines: [Routine], frame: Frame, frames: [Frame], source: C
 
 // What each kind of change to a layout does to the numbers that it describes
 
-proof fn agreeing_keeps_it_true(
-  actual: Layout,
-  listed: Layout,
-  values: Values,
-  stack: [Int],
-  slots: [Int],
-) {
-  require check.agrees(actual, listed), describes(actual, values, stack, slots)
-  claim describes(listed, values, stack, slots)
-}
-
 // What a move does to a frame's numbers.
 spec fn has_moved(before: Frame, move: Move, after: Frame) -> Bool {
   height = before.stack.size
@@ -255,15 +244,6 @@ proof fn unary_is_sound(program: Program, frame: Frame, source: Calls, operator:
 
   claim top >= 0
     and answers(program, frame, source, frame.stack[..top], operator.exact(frame.stack[top]))
-
-  routines = program.routines
-  step = step_of(routines, source.running)
-  caller = waiting(routines, source.running)
-  below = next_line(routines, frame).layout
-  popping_makes_room(last_line(routines, frame).layout, step.operands, step, below, caller, frame)
-  results_fill_it(below, caller, frame.stack[..top], frame.slots, [
-    operator.exact(frame.stack[top]),
-  ])
 }
 
 proof fn binary_is_sound(program: Program, frame: Frame, source: Calls, operator: Binary) {
@@ -317,25 +297,6 @@ proof fn branch_is_sound(program: Program, frame: Frame, source: Calls, is_zero:
       if (frame.stack[top] == 0) == is_zero { to } else { frame.at + 1 },
       frame.stack[..top],
     )
-
-  routines = program.routines
-  step = step_of(routines, source.running)
-  below = next_line(routines, frame).layout
-  popping_makes_room(
-    last_line(routines, frame).layout,
-    step.operands,
-    step,
-    below,
-    waiting(routines, source.running),
-    frame,
-  )
-  agreeing_keeps_it_true(
-    below,
-    routines[frame.routine].lines[to].layout,
-    source.running.values,
-    frame.stack[..top],
-    frame.slots,
-  )
 }
 
 proof fn call_is_sound(program: Program, frame: Frame, source: Calls, callee: Size) {
