@@ -82,6 +82,14 @@ test "nothing is stored just to save swaps" {
   expect not uses_memory(instructions(script, reach: 2))
 }
 
+test "nothing is stored if swaps and copies can put the results in order" {
+  (script, reach) = each(
+    ("fn f(unused, a, b) \{ return a, b, b }", 3),
+    ("fn f(a, b, c, d) \{ return b, c, d, d, a }", 4),
+  )
+  expect not uses_memory(instructions(script, reach))
+}
+
 // The script's first function needs no memory at the depth of its code for an unlimited reach, and
 // nor does it at a longer reach.
 fn expect_no_needless_memory(script: Str) {
