@@ -1,3 +1,4 @@
+import random
 import ./code { Layout, holding }
 import ./samples { cells }
 
@@ -80,4 +81,38 @@ test "any stack can become any other" (from: List<Letter?>, to: List<Letter?>, r
     cells(to.map(letter => letter?.name else "7").join("")),
     reach,
   )
+}
+
+// Returns where some moves within reach lead, if they use no memory and lose no variable.
+fn wandered(edit rng: random.Rng, from: [Cell], reach: Reach) -> List<Cell> {
+  var layout = Layout { stack: from, slots: [] }
+  for _ in 0..rng.below(30) {
+    move: Move = match rng.below(10) {
+      0 => :push(7)
+      1 | 2 => :dup(rng.between(1, reach))
+      3..=5 => :drop
+      else => :swap(rng.between(2, reach))
+    }
+
+    if not layout.allows(move) { continue }
+    after = layout.after(move)
+    if from.all(cell => cell.variable() is none or after.stack.has(cell)) { layout = after }
+  }
+
+  layout.stack
+}
+
+test "memory is never used for a shuffle that the stack alone can do" {
+  reach = each(2, 3, 4, 6)
+  letters = cells("abcdef__7")
+  var rng = random.new(reach)
+  for _ in 0..20_000 {
+    from = List.filled_by(rng.below(9), _ => letters[rng.below(letters.size)])
+    to = wandered(edit rng, from, reach)
+    expect_reshaped(from, to, reach)
+
+    var shuffle = Shuffle { reach, now: Arrangement { stack: from } }
+    shuffle.reshape(to)
+    expect shuffle.now.saved.is_empty()
+  }
 }
