@@ -16,6 +16,8 @@ pub fn bring_up(
     target = goal(shuffle, operands, spent)
     if shuffle.try_reshape(target) { return }
     position = victim(shuffle, operands, wait) else return shuffle.reshape(target)
+    needs_store = shuffle.is_only_copy(shuffle.now.stack[position])
+    if needs_store and shuffle.try_rebuild(target) { return }
     shuffle.evict(position)
   }
 }

@@ -16,9 +16,7 @@ pub fn Shuffle.floor(self) -> Size { max(@height() - @reach, 0) }
 
 // Whether the cell's value would be lost without this place on the stack.
 pub fn Shuffle.is_only_copy(self, cell: Cell) -> Bool {
-  cell.variable() is some(variable)
-    and not @now.saved.has(variable)
-    and @now.stack.count(other => other == cell) == 1
+  @is_irreplaceable(cell) and @now.stack.count(other => other == cell) == 1
 }
 
 // Takes the cell at this position off the stack, and puts the top one in its place.
@@ -69,10 +67,10 @@ fn Shuffle.fetch(edit self, cell: Cell) -> Bool {
 // Makes the stack equal to `target`, and saves the variables that it leaves out. This always works:
 // at worst everything is stored, and the target is then loaded from the bottom up.
 pub fn Shuffle.reshape(edit self, target: [Cell]) {
-  while not @try_reshape(target) { @evict(@height() - 1) }
+  while not (@try_reshape(target) or @try_rebuild(target)) { @evict(@height() - 1) }
 }
 
-// Like `reshape`, but changes nothing and returns false if it would have to dig a value out.
+// Like `reshape`, but changes nothing and returns false if it sees no short way within reach.
 pub fn Shuffle.try_reshape(edit self, target: [Cell]) -> Bool {
   var attempt = Attempt.new(Shuffle { reach: @reach, now: @now }, target)
   while attempt.first_wrong() is some(position) {
@@ -84,6 +82,73 @@ pub fn Shuffle.try_reshape(edit self, target: [Cell]) -> Bool {
   true
 }
 
+// Takes more moves than `try_reshape`, but finds a way whenever the stack alone has one. It keeps
+// one copy of each irreplaceable value, and carries those up as it builds the target.
+pub fn Shuffle.try_rebuild(edit self, target: [Cell]) -> Bool {
+  settled = @settled_height(target)
+  for base in reverse 0..=settled {
+    // A lower start only helps by bringing in another copy of a value.
+    if base < settled and not @is_irreplaceable(target[base]) { continue }
+    carried = Set.of(target[base..].filter(cell => @is_irreplaceable(cell)))
+    if carried.size > @reach { return false }
+    if not carried.all(cell => @now.stack[base..].has(cell)) { continue }
+
+    var rebuilt = Shuffle { reach: @reach, now: @now }
+    if rebuilt.thin_out(base, carried) and rebuilt.build_up(base, carried, target) {
+      @now = rebuilt.now
+      @moves.append(rebuilt.moves)
+      return true
+    }
+  }
+
+  false
+}
+
+// How many cells at the bottom are already as the target has them.
+fn Shuffle.settled_height(self, target: [Cell]) -> Size {
+  shared = min(@height(), target.size)
+  find_between(0, shared, at => @now.stack[at] != target[at]) else shared
+}
+
+// Whether the cell's value can be neither pushed nor loaded.
+fn Shuffle.is_irreplaceable(self, cell: Cell) -> Bool {
+  cell.variable() is some(variable) and not @now.saved.has(variable)
+}
+
+// Leaves just one copy of each carried cell from `base` up, unless a spare one is out of reach.
+fn Shuffle.thin_out(edit self, base: Size, carried: Set<Cell>) -> Bool {
+  while @height() > base + carried.size {
+    low = max(base, @floor())
+    spare = @now.stack[low..].find_last_where(
+      cell => not carried.has(cell) or @now.stack[base..].count(other => other == cell) > 1
+    ) else return false
+    @evict(low + spare)
+  }
+
+  true
+}
+
+// Puts the target's cells in place from `base` up. The carried cells that are still needed stay
+// just above those, so this only fails if they leave no room within reach for a cell that's pushed.
+fn Shuffle.build_up(edit self, base: Size, carried: Set<Cell>, target: [Cell]) -> Bool {
+  for at in base..target.size {
+    cell = target[at]
+    if not carried.has(cell) and not @fetch(cell) { panic("it can be pushed or loaded") }
+    if at < @floor() { return false }
+    if @now.stack[at] != cell {
+      depth = @depth_of(cell) else panic("it was carried or fetched")
+      if depth > 1 { @swap_with(@height() - depth) }
+      @swap_with(at)
+    }
+
+    if carried.has(cell) and target[at + 1..].has(cell) and not @fetch(cell) {
+      panic("it's within reach")
+    }
+  }
+
+  true
+}
+
 type Attempt {
   shuffle: Shuffle,
   target: [Cell],
@@ -92,13 +157,9 @@ type Attempt {
 }
 
 fn Attempt.new(take shuffle: Shuffle, target: [Cell]) -> Attempt {
-  stack = shuffle.now.stack
-  var settled = 0, surplus = Map<Cell, Int>()
-  while settled < min(stack.size, target.size) and stack[settled] == target[settled] {
-    settled += 1
-  }
-
-  for cell in stack[settled..] { surplus.get_or_insert(cell, 0) += 1 }
+  settled = shuffle.settled_height(target)
+  var surplus = Map<Cell, Int>()
+  for cell in shuffle.now.stack[settled..] { surplus.get_or_insert(cell, 0) += 1 }
   for cell in target[settled..] { surplus.get_or_insert(cell, 0) -= 1 }
   Attempt { shuffle, target, settled, surplus }
 }
