@@ -90,6 +90,12 @@ test "nothing is stored if swaps and copies can put the results in order" {
   expect not uses_memory(instructions(script, reach))
 }
 
+test "nothing is stored to get at a value that could have been dropped earlier" {
+  (results, reach) = each(("-a, a", 2), ("-a, a, -a", 3), ("-a, -a, -a, a", 4))
+  script = "fn f(unused, a) \{ return {results} }"
+  expect not uses_memory(instructions(script, reach))
+}
+
 // The script's first function needs no memory at the depth of its code for an unlimited reach, and
 // nor does it at a longer reach.
 fn expect_no_needless_memory(script: Str) {
