@@ -1,5 +1,6 @@
 import random
 import ./code { Instruction }
+import ./flow { Position, Variable }
 import ./interpreter { Stopped }
 import ./machine
 import ./random_scripts
@@ -118,6 +119,69 @@ test "a function uses memory only if it would otherwise go too deep" {
 test "a large function uses memory only if it would otherwise go too deep" (seed: Int) {
   set_time_limit(120s)
   expect_no_needless_memory(random_scripts.script(seed, 6))
+}
+
+// Whether some path from `start` reads the variable before it writes it. This shares nothing with
+// the planner's own liveness.
+fn will_be_read(function: flow.Function, start: Position, variable: Variable) -> Bool {
+  var seen = Set<Position>(), to_visit: List<Position> = [start]
+  while to_visit.pop() is some(position) {
+    if not seen.add(position) { continue }
+    step = function.blocks[position.block].steps[position.step]
+    if step.operands.has(:variable(variable)) { return true }
+    if not step.targets.has(variable) { to_visit.append(positions_after(step, position)) }
+  }
+
+  false
+}
+
+fn positions_after(step: flow.Step, position: Position) -> List<Position> {
+  match step.action {
+    :jump(block) => [Position { block }]
+    :branch(yes, no) => [Position { block: yes }, Position { block: no }]
+    :finish => []
+    else => [position.following()]
+  }
+}
+
+// The most values that the function has at once: its arguments, or else a step's operands or
+// results along with the variables that are waiting for a later step.
+fn most_at_once(function: flow.Function) -> Int {
+  variables = List.filled_by(function.variable_names.size, variable => Variable(variable))
+  var most = function.parameter_count
+  for block in 0..function.blocks.size {
+    for at, step in function.blocks[block].steps {
+      onward = positions_after(step, Position { block, step: at })
+      waiting = variables.count(variable => {
+        not step.targets.has(variable)
+          and onward.any(next => will_be_read(function, next, variable))
+      })
+
+      most = max(most, waiting + max(step.operands.size, step.targets.size))
+    }
+  }
+
+  most
+}
+
+fn expect_no_memory_if_all_fits(script: Str) {
+  for function in lower.lower(parser.parse(script)) {
+    problem = Problem(function, max(most_at_once(function), 2))
+    expect not search.best_plan(problem).uses_memory()
+  }
+}
+
+test "a function uses no memory if the machine can reach all the values that it has at once" {
+  set_time_limit(120s)
+  for seed in 0..2000 {
+    expect_no_memory_if_all_fits(random_scripts.small_script(seed))
+    expect_no_memory_if_all_fits(random_scripts.plain_script(seed))
+  }
+}
+
+test "a large function uses no memory if the machine can reach all of its values" (seed: Int) {
+  set_time_limit(120s)
+  expect_no_memory_if_all_fits(random_scripts.script(seed, 6))
 }
 
 type Outcome = returned(List<Int>) | stopped(Stopped)

@@ -47,6 +47,25 @@ pub fn small_script(seed: Int) -> Text {
   "fn f({parameters}) \{\n{body}return {writer.expressions(writer.result_count, 2)}\n}\n"
 }
 
+// One function whose expressions are mostly plain values and negations, so that it's the order of
+// its values that strains the reach, and not the room that it takes to work them out.
+pub fn plain_script(seed: Int) -> Text {
+  var writer = Writer { rng: random.new(seed) }
+  writer.variables = writer.fresh_names(writer.rng.between(1, 6))
+  writer.result_count = writer.rng.between(2, 6)
+  parameters = writer.variables.join(", ")
+  body = writer.statements(writer.rng.below(2), depth: 1, is_in_loop: false)
+  results = List.filled_by(writer.result_count, _ => {
+    if writer.rng.chance(0.5) {
+      "-{writer.expression(0)}"
+    } else {
+      writer.expression(writer.rng.below(2))
+    }
+  })
+
+  "fn f({parameters}) \{\n{body}return {results.join(", ")}\n}\n"
+}
+
 fn Writer.callee(edit self, name: Str, parameter_count: Int, recurses: Bool) -> Callee {
   Callee {
     name,
