@@ -24,9 +24,10 @@ SPEC.md leaves these open. Each has the answer that the program follows today.
 4. A function leaves its results behind, and nothing else.
 5. The names that are listed beside an instruction are what the stack really holds.
 6. Every valid script compiles, however short the reach, and memory is used only by a function in
-   which a value would sink too deep. That is, if I list a function with a reach that's too long to
-   matter, it uses no memory. If no `dup` or `swap` in that listing is deeper than my machine
-   allows, it uses none on my machine either.
+   which a value would sink too deep. So a function uses none:
+   - if it never has more values at once than my machine can reach, or
+   - if no `dup` or `swap` is deeper than my machine allows when I list it with a reach that's too
+     long to matter. That listing never uses memory.
 
 ## Other rules
 - Operators and calls run in the order that they're written, even if their value isn't used. Only

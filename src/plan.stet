@@ -20,6 +20,7 @@ pub data Plan { blocks: List<BlockPlan> }
 // The planner does what's cheapest at each step. A tweak makes it do something else, which may pay
 // off later. Any set of tweaks gives a right plan.
 pub type Tweak =
+  | tidy               // drop all junk as soon as it can be reached
   | park(Variable)     // store it as soon as it can be reached
   | reorder(Position)  // take the operands in the other order
   | keep(Position)     // copy the operands even at their last use, so that nothing else moves
@@ -175,10 +176,7 @@ fn Planner.connect(edit self, from: Size, to: Size, start: Arrangement) {
 
 fn Planner.without_junk(self, take arrangement: Arrangement) -> Arrangement {
   var shuffle = Shuffle { reach: @problem.reach, now: arrangement }
-  while shuffle.depth_of(:junk) is some(depth) and depth <= shuffle.reach {
-    shuffle.evict(shuffle.height() - depth)
-  }
-
+  shuffle.drop_junk()
   shuffle.now
 }
 
@@ -203,6 +201,7 @@ pub fn Problem.narrowed(self, arrangement: Arrangement, block: Size) -> Arrangem
 fn Planner.plan_step(self, take now: Arrangement, position: Position, step: Step) -> StepPlan {
   var shuffle = Shuffle { reach: @problem.reach, now }
   cells = step.operands.map(operand => Cell.value(operand))
+  if @choices.tweaks.has(:tidy) { shuffle.drop_junk() }
   @park(edit shuffle, cells)
   @stage(edit shuffle, position)
   match step.action {

@@ -50,6 +50,7 @@ test "memory is used only when the reach is too short" {
 fn random_choices(edit rng: random.Rng, problem: Problem) -> Choices {
   function = problem.function
   var tweaks = List.filled_by(function.variable_names.size, variable => Tweak.park(variable))
+  tweaks.push(:tidy)
   for block in 0..function.blocks.size {
     for step in 0..function.blocks[block].steps.size {
       tweaks.extend([:reorder(Position { block, step }), :keep(Position { block, step })])

@@ -33,6 +33,10 @@ fn searched(problem: Problem) -> Plan {
     best: first,
   }
 
+  // A tidy plan needs no memory if the machine can reach all the values that are in play at once.
+  // So it's tried whatever the effort.
+  if search.best.uses_memory() { search.consider(search.choices.toggled(:tidy)) }
+
   loop {
     before = search.rank
     search.try_everything()

@@ -33,6 +33,11 @@ pub fn Shuffle.evict(edit self, position: Size) {
   @now.stack.truncate(@height() - 1)
 }
 
+// Drops the junk that's within reach, and any that comes within reach as a result.
+pub fn Shuffle.drop_junk(edit self) {
+  while @depth_of(:junk) is some(depth) and depth <= @reach { @evict(@height() - depth) }
+}
+
 fn Shuffle.swap_with(edit self, position: Size) {
   require @floor() <= position < @height() - 1
 
