@@ -97,17 +97,43 @@ test "nothing is stored to get at a value that could have been dropped earlier" 
   expect not uses_memory(instructions(script, reach))
 }
 
+test "nothing is stored if the code for a shorter reach does without" {
+  script = """
+    fn f(a, b, c, d, e, g) \{
+      while c \{
+        c = b
+        let h = (c or b) + (e < e) - (-d - (g and e))
+      }
+      return c
+    }
+    """
+  expect not uses_memory(instructions(script, reach: 5))
+  expect not uses_memory(instructions(script, reach: 6))
+}
+
+test "nothing is stored if the code for a longer reach is shallow enough" {
+  script = "fn f(a, b, c, d, e) \{ return 1, c, b, 0 and a, not 5 }"
+  expect deepest_move(instructions(script, reach: 5)) == 4
+  expect not uses_memory(instructions(script, reach: each(5, 4)))
+}
+
+// How deep the code's copies and swaps go, or else the two values that an operator takes.
+fn deepest_move(code: [Instruction]) -> Int {
+  var deepest = 2
+  for instruction in code {
+    if instruction is :move(:dup(depth) | :swap(depth)) { deepest = max(deepest, depth) }
+  }
+
+  deepest
+}
+
 // The script's first function needs no memory at the depth of its code for an unlimited reach, and
 // nor does it at a longer reach.
 fn expect_no_needless_memory(script: Str) {
   unlimited = instructions(script, reach: Int.max_value())
   expect not uses_memory(unlimited)
 
-  var deepest = 2
-  for instruction in unlimited {
-    if instruction is :move(:dup(depth) | :swap(depth)) { deepest = max(deepest, depth) }
-  }
-
+  deepest = deepest_move(unlimited)
   for reach in [deepest, deepest + 1] { expect not uses_memory(instructions(script, reach)) }
 }
 
