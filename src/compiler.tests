@@ -147,6 +147,19 @@ test "a large function uses memory only if it would otherwise go too deep" (seed
   expect_no_needless_memory(random_scripts.script(seed, 6))
 }
 
+test "a function uses no memory if its code for any other reach does without and fits" {
+  set_time_limit(120s)
+  batch = each(0..5)
+  reaches: List<Reach> = [2, 3, 4, 5]
+  for seed in batch * 1000..(batch + 1) * 1000 {
+    script = random_scripts.plain_script(seed)
+    codes = reaches.map(reach => instructions(script, reach))
+    enough = codes.filter(code => not uses_memory(code)).map(code => deepest_move(code)).min()
+      else continue
+    for at, reach in reaches { expect reach < enough or not uses_memory(codes[at]) }
+  }
+}
+
 // Whether some path from `start` reads the variable before it writes it. This shares nothing with
 // the planner's own liveness.
 fn will_be_read(function: flow.Function, start: Position, variable: Variable) -> Bool {
