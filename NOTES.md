@@ -11,10 +11,9 @@ SPEC.md leaves these open. Each has the answer that the program follows today.
   itself.
 - **May a call pass or return more values than the machine can reach?** Yes. They stay on the stack,
   and a call only decides whose they are. Whoever uses them has to dig them out.
-- **When would a value "sink too deep"?** When it does in the function's code for an unlimited
-  reach (rule 6). Such a function may use memory even though some cleverer order would do without,
-  and very rarely its code for another reach shows one. Ruling that out would take a search of
-  every order.
+- **When would a value "sink too deep"?** When the compiler finds no order that avoids it. Rule 6
+  says when it's sure to find one. Otherwise a function may use memory even though some cleverer
+  order would do without. Ruling that out would take a search of every order.
 
 ## Rules that must always hold
 1. The stack code gives me the same numbers as my source. If the source would overflow or divide by
@@ -26,8 +25,10 @@ SPEC.md leaves these open. Each has the answer that the program follows today.
 6. Every valid script compiles, however short the reach, and memory is used only by a function in
    which a value would sink too deep. So a function uses none:
    - if it never has more values at once than my machine can reach, or
-   - if no `dup` or `swap` is deeper than my machine allows when I list it with a reach that's too
-     long to matter. That listing never uses memory.
+   - if its listing for some other reach uses none, and has no `dup` or `swap` that's deeper than my
+     machine allows. That reach can be up to 8, or too long to matter.
+
+   With a reach that's too long to matter, no function uses memory.
 
 ## Other rules
 - Operators and calls run in the order that they're written, even if their value isn't used. Only
@@ -47,5 +48,5 @@ SPEC.md leaves these open. Each has the answer that the program follows today.
 - A path into a label may still have a name for a place that the label lists as `_`.
 - In choosing between plans, one that uses no memory beats any that does. After that, a load or a
   store counts as three other moves, and a move in a loop as eight outside it. The search has a
-  fixed budget for each function, so the same script always gets the same code, and a very large
-  function gets less tuning.
+  fixed budget, so the same script always gets the same code, and a very large function gets less
+  tuning. A function that needs memory is searched up to nine times, so it's slower to compile.

@@ -256,14 +256,15 @@ fn expect_same_outcomes(seed: Int, reach: Reach, inputs: [List<Int>]) -> Int {
 test "random scripts give the same numbers as their source" {
   set_time_limit(120s)
   reach = each(2, 3, 4, 8)
-  var rng = random.new(reach), returned = 0
-  for seed in reach * 1000..reach * 1000 + 150 {
+  first = reach * 1000 + each(0, 50, 100)
+  var rng = random.new(first), returned = 0
+  for seed in first..first + 50 {
     inputs = List.filled_by(6, _ => List.filled_by(seed % 8, _ => rng.between(-5, 20)))
     returned += expect_same_outcomes(seed, reach, inputs)
   }
 
   // The comparison would show little if most runs ended at an early error.
-  expect returned > 150 * 6 * 3 / 4
+  expect returned > 50 * 6 * 3 / 4
 }
 
 type ShortReach = Int where 2 <= it <= 6

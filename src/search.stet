@@ -1,5 +1,6 @@
 // Improves a function's plan by trial: it changes one choice, plans the function again, and keeps
 // the change if the plan is better. Every plan is right, so the search can stop anywhere.
+import ./code { Reach }
 import ./flow { Position, Variable }
 import ./plan { Choices, Plan, Problem, Tweak }
 import ./shuffle { Arrangement }
@@ -7,6 +8,10 @@ import ./shuffle { Arrangement }
 // A search stops once its plans have this many steps and cells in all. That's a
 // fraction of a second, and a function of a hundred steps rarely needs it all.
 const max_effort = 1_000_000
+
+// What else to plan for before settling for memory. Each takes a whole search, so they can't go on
+// up to every reach that might be asked for.
+const other_reaches: List<Reach> = [Int.max_value(), 8, 7, 6, 5, 4, 3, 2]
 
 // Whether a plan uses memory, and then its cost. So nothing is stored just to save some swaps.
 type Rank = (Bool, Int)
@@ -17,10 +22,17 @@ pub fn best_plan(problem: Problem) -> Plan {
   plan = searched(problem)
   if not plan.uses_memory() { return plan }
 
-  // A search can settle on a store that another order would have avoided. With an unlimited reach
-  // it never stores anything, and the plan that it finds may be shallow enough after all.
-  unlimited = searched(Problem { ..problem, reach: Int.max_value() })
-  if unlimited.is_within(problem.reach) { unlimited } else { plan }
+  // A search can settle on a store that another order would have avoided. The search for another
+  // reach tries other orders, and the plan that it finds may do for this one too.
+  var other_problem = copy problem
+  for reach in other_reaches {
+    if reach == problem.reach { continue }
+    other_problem.reach = reach
+    other = searched(other_problem)
+    if not other.uses_memory() and other.is_within(problem.reach) { return other }
+  }
+
+  plan
 }
 
 fn searched(problem: Problem) -> Plan {

@@ -1,4 +1,4 @@
-import ./code { Move, Reach }
+import ./code { Move }
 import ./lower
 import ./parser
 import ./random_scripts
