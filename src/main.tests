@@ -35,7 +35,7 @@ test "run prints a function's results" with scenarios {
 test "list shows the stack beside every instruction" with scenarios {
   with_tool(() => {
     expect run_command("list discount") == printed([
-      "   2  discount:              [total member]",
+      "   1  discount:              [total member]",
       "   2    jz .end1             [total]",
       "   2    push 100             [total 100]",
       "   2    sub                  [total]",
