@@ -45,6 +45,40 @@ test "a random script's listing runs as its source does, and it and the trace sh
   expect compared > 45
 }
 
+// What the script must say, in one of these ways, on the line that's listed beside an instruction.
+// Any line will do for a move, a jump or the label that it goes to.
+fn wordings(instruction: [Text]) -> List<Text> {
+  match instruction {
+    ["call", function] => ["{function}("]
+    ["ret"] => ["return "]
+    ["neg"] => ["-"]
+    ["not"] => ["not "]
+    ["jz" | "jnz", _] => ["if ", "while ", " and ", " or "]
+    [";", ..] => [" = ", " and ", " or "]
+    [word] if Binary.all.first_where(operator => operator.mnemonic == word) is some(operator) => [
+      " {operator.symbol} ",
+      " {(operator.mirrored() else operator).symbol} ",
+    ]
+    [label] if label.ends_with(":") and not label.starts_with(".") => [
+      "fn {label.trim_suffix(":")}(",
+    ]
+    else => [""]
+  }
+}
+
+test "each row has the line of the script that it comes from" {
+  for seed in 0..10 {
+    script = random_scripts.script(seed, 3)
+    lines = script.lines()
+    for row in listing_of(compiler.compile(script, 1000).program, script).lines() {
+      (numbered, some(_)) = row.cut('[') else continue
+      words = numbered.words().map(word => "{word}")
+      line = lines[(words[0].to_int() else panic("no line number")) - 1]
+      expect wordings(words[1..]).any(wording => line.contains(wording))
+    }
+  }
+}
+
 test "a summary counts the rows above it" (seed: Int) {
   script = random_scripts.small_script(seed)
   rows = listing_of(compiler.compile(script, 2).program, script).lines().map(row => "{row}")
