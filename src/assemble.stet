@@ -31,7 +31,7 @@ pub fn assemble(source: flow.Function, plan: Plan) -> Routine {
   }
 
   var label_lines = Map<Size, Size>()
-  assembler.arrive(:label(source.name), 0, source.blocks[0].steps[0].offset)
+  assembler.arrive(:label(source.name), 0, source.offset)
   for at, block in order {
     if labelled.has(block) {
       label_lines[block] = assembler.lines.size

@@ -44,6 +44,7 @@ pub data Block { role: Role, loop_depth: Int, steps: List<Step> = [] }
 // branch leads to has no other way in, so there's room for shuffles on every path into a join.
 pub data Function {
   name: Text,
+  offset: Size,  // where its name is in the script
   parameter_count: Size,
   result_count: Size,
   variable_names: List<Text>,

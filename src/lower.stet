@@ -47,6 +47,7 @@ fn lower_function(function: syntax.Function, signatures: Map<Text, Signature>) -
 
   flow.Function {
     name: function.name.text,
+    offset: function.name.offset,
     parameter_count: function.parameters.size,
     result_count: function.result_count,
     variable_names: builder.variable_names,
