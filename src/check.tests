@@ -48,3 +48,21 @@ test "code is refused if it does other work than the source, or lists a wrong na
   expect not passes([(1, line(:move(:dup(1)), each("abb", "aba"), (0, 0)))])
   expect not passes([(0, line(:label("f"), "ba", (0, 0)))])
 }
+
+// Checks the sample with these lines in place of the path that returns 7.
+fn passes_with_ending(ending: [Line]) -> Bool {
+  var program = samples.division()
+  program.routines[0].lines.truncate(6)
+  program.routines[0].lines.extend(ending)
+  is_right(program)
+}
+
+test "code is refused if it goes round forever instead of doing the next step" {
+  expect not passes_with_ending([line(:jump(5), "__", (2, 0))])
+  expect not passes_with_ending([
+    line(:jump(7), "__", (2, 0)),
+    line(:label("end2"), "__", (2, 0)),
+    line(:move(:swap(2)), "__", (2, 0)),
+    line(:jump(5), "__", (2, 0)),
+  ])
+}
