@@ -82,3 +82,14 @@ pub fn Layout.after(self, move: Move) -> Layout {
 }
 
 pub fn Instruction.falls_through(self) -> Bool { self is not :jump(_) | :finish }
+
+// Whether it does a step of the source, and doesn't just prepare for one.
+pub fn Instruction.does_work(self) -> Bool { self is not :label(_) | :move(_) | :jump(_) }
+
+// Whether the code below this line does a step of the source before it comes to a jump.
+pub fn Routine.works_before_jumping(self, at: Size) -> Bool {
+  any work in at + 1..@lines.size {
+    @lines[work].instruction.does_work()
+      and every between in at + 1..work { @lines[between].instruction is not :jump(_) }
+  }
+}

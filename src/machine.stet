@@ -52,7 +52,7 @@ pub fn run(
     running = program.routines[machine.frame.routine]
     line = running.lines[machine.frame.at + 1]
     spec outcome = followed(routines, line.instruction, source)
-    spec steps = if does_work(line.instruction) { Steps { count: steps.count + 1 } } else { steps }
+    spec steps = if line.instruction.does_work() { Steps { count: steps.count + 1 } } else { steps }
     prove meaning.after(routines, start, steps.count) == outcome
 
     is_over = machine.step(program, max_calls, proof_only(source)) catch reason {
@@ -80,14 +80,23 @@ fn Machine.step(edit self, program: Program, max_calls: Int, source: ProofOnly<C
   proved require check.is_right(program)
   proved require is_in_step(program.routines, @frame, @callers, source)
 
-  spec outcome =
-    followed(program.routines, next_line(program.routines, old @frame).instruction, source)
+  spec instruction = next_line(program.routines, old @frame).instruction
+  spec outcome = followed(program.routines, instruction, source)
 
   // So no instruction reaches too deep or below its own call's values, and no jump goes astray.
   claim never panics
   claim if succeeds and result { outcome == :returned(@frame.stack) }
   claim if succeeds and not result {
     outcome is :going(calls) and is_in_step(program.routines, @frame, @callers, calls)
+  }
+
+  // While the source has a step to do, the code can't put it off forever. So it ends if the source
+  // does.
+  claim if not instruction.does_work() and source.running.next is not none {
+    succeeds
+      and 0
+        <= idle_lines_left(program.routines, @frame)
+        < idle_lines_left(program.routines, old @frame)
   }
 
   claim if fails Reason.arithmetic(error) { outcome == :failed(error) }

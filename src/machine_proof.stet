@@ -132,13 +132,9 @@ proof fn results_fill_it(
 
 // One line at a time
 
-spec fn does_work(instruction: Instruction) -> Bool {
-  instruction is not :label(_) | :move(_) | :jump(_)
-}
-
 // The source's state once it has caught up with the instruction.
 spec fn followed(routines: [Routine], instruction: Instruction, source: Calls) -> State {
-  if does_work(instruction) { meaning.advance(routines, source) } else { :going(source) }
+  if instruction.does_work() { meaning.advance(routines, source) } else { :going(source) }
 }
 
 spec fn last_line(routines: [Routine], frame: Frame) -> Line {
@@ -151,6 +147,15 @@ spec fn next_line(routines: [Routine], frame: Frame) -> Line {
   require frame.routine < routines.size and frame.at + 1 < routines[frame.routine].lines.size
 
   routines[frame.routine].lines[frame.at + 1]
+}
+
+// A bound on how many lines the code can do from here without doing a step of the source.
+spec fn idle_lines_left(routines: [Routine], frame: Frame) -> Int {
+  require frame.routine < routines.size and frame.at < routines[frame.routine].lines.size
+
+  routine = routines[frame.routine]
+  to_the_end = routine.lines.size - frame.at
+  if routine.works_before_jumping(frame.at) { to_the_end } else { to_the_end + routine.lines.size }
 }
 
 // Whether the frame mirrors the source, and its next line has this instruction and is right.
