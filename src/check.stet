@@ -1,5 +1,5 @@
 // Decides whether stack code is right for its source, without knowing how it was planned. Each line
-// is judged from the line above it and the label that it jumps to.
+// is judged from the line above it and the code that it jumps to.
 import ./code { Cell, Layout, Line, Move, Program, Routine }
 import ./flow { Operand, Position, Step, Variable }
 
@@ -32,7 +32,17 @@ pub fn is_routine_right(program: Program, routine: Routine) -> Bool {
   lines.size > 0
     and is_entry_right(routine.source, lines[0])
     and not lines[lines.size - 1].instruction.falls_through()
-    and every at in 1..lines.size { is_line_right(program, routine, lines[at - 1], lines[at]) }
+    and (every at in 1..lines.size { is_line_right(program, routine, lines[at - 1], lines[at]) })
+    and every at in 1..lines.size { makes_headway(routine, at) }
+}
+
+// A jump backward has to lead straight to some work, unless the source too does nothing but jump.
+pub fn makes_headway(routine: Routine, at: Size) -> Bool {
+  require at < routine.lines.size
+
+  line = routine.lines[at]
+  :jump(to) = line.instruction else return true
+  to > at or line.next is none or routine.works_before_jumping(to)
 }
 
 // A call starts with its arguments on the stack, and nothing in its slots.

@@ -63,6 +63,12 @@ test "a loop that does nothing forever compiles" {
   expect instructions("fn f(a) \{ if a \{ return 1 }  while 1 \{ } }").last() is some(:jump(_))
 }
 
+test "a loop compiles if it begins or ends with others that only jump" {
+  idle = each("while 1 \{ break }", "while 1 \{ while 1 \{ a = a  break }  break }")
+  script = "fn f(a, b) \{ while 1 \{ {idle}  a, b = b + 1, a  if a > 4 \{ return b }  {idle} } }"
+  expect run(script, [0, 0], each(2, 4)) == [4]
+}
+
 test "variables that are in memory at different times share a slot" {
   script = "fn f(a, b, c) \{ let d = a - c - b + a  let e, g = d + 1, d + 2  return d - g - e + d }"
   routine = compile(script, 2).program.routines[0]
