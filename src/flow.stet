@@ -1,5 +1,7 @@
 // A function as blocks of simple steps on named variables. It says what to do, and in which order,
 // but not where any value is kept.
+part flow_proof
+
 import ./operators { Binary, Unary }
 
 // An index into a function's `variable_names`. The parameters come first.
@@ -87,16 +89,39 @@ pub fn Function.skip_jumps(self, start: Position) -> Position? {
       and any count in 0..=@blocks.size { @after_jumps(start, count) == found }
   }
 
+  // Nor does it miss a step, which would excuse the code from ever doing it.
+  claim if result is none {
+    every count: Size { not @works_after(start, count) }
+  }
+
   var position = start
   for count in 0..=@blocks.size {
     invariant @after_jumps(start, count) == position
 
-    step = try @step_at(position)
+    step = @step_at(position) else {
+      prove every later: Size { not @works_after(start, later) } by {
+        jumps_stop(self, start, count, later)
+      }
+
+      return none
+    }
+
     :jump(block) = step.action else return position
     position = Position { block }
   }
 
+  prove every later: Size { not @works_after(start, later) } by {
+    jumps_go_round(self, start, later)
+  }
+
   none
+}
+
+// Whether exactly this many jumps from `start` lead to a step that does some work.
+spec fn Function.works_after(self, start: Position, count: Int) -> Bool {
+  @after_jumps(start, count) is some(found)
+    and @step_at(found) is some(step)
+    and step.action is not :jump(_)
 }
 
 pub fn Block.successors(self) -> List<Size> {
