@@ -33,14 +33,35 @@ type CallLimit = Int where it >= 1
 Options is cli.Cli { reach as "-r --reach N", command as "COMMAND" }
 Run is cli.Cli { file as "FILE", function as "FUNCTION", numbers as "NUMBER" }
 
-// All code that's listed or run has passed the check, for the reach that the command line gave.
-claim before listing.list(program, _, _) {
+// All code that's listed or run was compiled from the script that was read, and has passed the
+// check for the reach that the command line gave.
+claim before listing.list(program, routine, _) {
   check.is_right(program)
+    and program.routines.has(routine)
+    and (any Script.read(_) returned script {
+      any compiler.compile(text, _) returned checked {
+        text == script.text and checked.program == program
+      }
+    })
     and any cli.read<Options>(_, _, _, _, _) returned options { program.reach == options.reach }
 }
 
 claim before machine.run(checked, _, _, _, _) {
-  any cli.read<Options>(_, _, _, _, _) returned options { checked.program.reach == options.reach }
+  (any Script.read(_) returned script { compiler.compile(script.text, _) returned checked })
+    and any cli.read<Options>(_, _, _, _, _) returned options {
+      checked.program.reach == options.reach
+    }
+}
+
+// What's run is the function that the command line names, on its numbers.
+claim before machine.run(checked, routine, numbers, max_calls, _) {
+  any cli.read<Options>(_, _, _, _, _) returned options {
+    options.command is :run(request)
+      and checked.program.routines.get(routine) is some(called)
+      and called.source.name == request.function
+      and numbers == request.numbers
+      and max_calls == request.max_calls
+  }
 }
 
 table Trouble | exit_code: u8 {
