@@ -40,6 +40,11 @@ pub fn run(
     meaning.reaches(routines, start, :failed(error))
   }
 
+  // It only gives up where the source's own calls nest too deeply.
+  claim if fails Stopped { reason: :too_many_calls, .. } {
+    meaning.nests_deeper(routines, start, max_calls)
+  }
+
   program = checked.program
   var machine = Machine { frame: Frame.new(program, routine, arguments) }
   spec var source = start
@@ -101,6 +106,7 @@ fn Machine.step(edit self, program: Program, max_calls: Int, source: ProofOnly<C
 
   claim if fails Reason.arithmetic(error) { outcome == :failed(error) }
   claim if fails Reason.too_many_calls { (old @callers).size + 1 >= max_calls }
+  claim if fails Reason.too_many_calls { meaning.has_more_calls(outcome, max_calls) }
 
   proof next_line_is_right(program, @frame, source.running)
   spec before = @frame

@@ -106,3 +106,13 @@ pub spec fn after(routines: [Routine], start: Calls, count: Int) -> State {
 pub spec fn reaches(routines: [Routine], start: Calls, state: State) -> Bool {
   any steps: Steps { after(routines, start, steps.count) == state }
 }
+
+// Whether more than this many calls are in progress, counting the running one.
+pub spec fn has_more_calls(state: State, limit: Int) -> Bool {
+  state is :going(calls) and calls.callers.size + 1 > limit
+}
+
+// Whether the source, from this start, ever has more than this many calls in progress.
+pub spec fn nests_deeper(routines: [Routine], start: Calls, limit: Int) -> Bool {
+  any steps: Steps { has_more_calls(after(routines, start, steps.count), limit) }
+}
