@@ -46,7 +46,6 @@ proof fn jumps_go_round(function: Function, start: Position, later: Int) {
         == Position { block: function.block_after(start, count) }
   } by {
     jumps_stop(function, start, later, count)
-    jumps_stop(function, start, later, count - 1)
   }
 
   prove every second in 1..=most {
