@@ -14,6 +14,8 @@ SPEC.md leaves these open. Each has the answer that the program follows today.
 - **When would a value "sink too deep"?** When the compiler finds no order that avoids it. Rule 6
   says when it's sure to find one. Otherwise a function may use memory even though some cleverer
   order would do without. Ruling that out would take a search of every order.
+- **Does a carriage return by itself end a line?** No, only LF or CR LF does. So a comment runs on
+  past one, and hides what an editor may show as the next line. It could be refused instead.
 
 ## Rules that must always hold
 1. The stack code gives me the same numbers as my source. If the source would overflow or divide by
@@ -41,7 +43,8 @@ SPEC.md leaves these open. Each has the answer that the program follows today.
 - Comparisons don't chain, so `a < b < c` is an error.
 - Blocks and expressions nest at most 500 deep, to protect the compiler's own stack. Long sums and
   `else if` chains don't count as nesting.
-- Only a script's first mistake is reported.
+- Only one of a script's mistakes is reported, and not always the earliest. One in its grammar, or
+  a function whose `return`s are missing or disagree, comes before any other.
 - A loop that never ends runs until it's interrupted.
 - A variable that's called `_` is listed with a number, as in `_$0`, since `_` by itself is a value
   that won't be used again.
