@@ -1,21 +1,7 @@
 # Notes
 
 ## Open questions
-SPEC.md leaves these open. Each has the answer that the program follows today.
-
-- **How many values can the machine reach?** Four, unless `--reach` gives another number. It has to
-  be at least two, since an operator takes two values.
-- **How large is a whole number?** It has 64 bits and a sign. A result that doesn't fit stops the
-  run with an error, since a price that wrapped around would be worse than none.
-- **Who owns the memory slots?** Each call has its own, as many as it needs, so a function can call
-  itself.
-- **May a call pass or return more values than the machine can reach?** Yes. They stay on the stack,
-  and a call only decides whose they are. Whoever uses them has to dig them out.
-- **When would a value "sink too deep"?** When the compiler finds no order that avoids it. Rule 6
-  says when it's sure to find one. Otherwise a function may use memory even though some cleverer
-  order would do without. Ruling that out would take a search of every order.
-- **Does a carriage return by itself end a line?** No, only LF or CR LF does. So a comment runs on
-  past one, and hides what an editor may show as the next line. It could be refused instead.
+None. The owner has settled the earlier ones as the program answered them.
 
 ## Rules that must always hold
 1. The stack code gives me the same numbers as my source. If the source would overflow or divide by
@@ -24,15 +10,30 @@ SPEC.md leaves these open. Each has the answer that the program follows today.
 3. However the code gets to a label, the stack is arranged as the label says.
 4. A function leaves its results behind, and nothing else.
 5. The names that are listed beside an instruction are what the stack really holds.
-6. Every valid script compiles, however short the reach, and memory is used only by a function in
-   which a value would sink too deep. So a function uses none:
+6. Every valid script compiles, however short the reach and however many values it assigns at once,
+   unless rule 9 refuses it. Memory is used only by a function in which a value would sink too deep,
+   or pile higher than `--stack` allows. So a function that doesn't have to be fitted uses none:
    - if it never has more values at once than my machine can reach, or
-   - if its listing for some other reach uses none, and has no `dup` or `swap` that's deeper than my
-     machine allows. That reach can be up to 8, or too long to matter.
+   - if its listing without `--stack` for some other reach uses none, and has no `dup` or `swap`
+     that's deeper than my machine allows. That reach can be up to 8, or too long to matter.
 
-   With a reach that's too long to matter, no function uses memory.
+   With a reach that's too long to matter, no such function uses memory. One that has to be fitted
+   uses none if the values that it has at once are all within reach, and all fit on the stack along
+   with what its calls need.
+7. No run ever holds more values, slots or calls at once than `needs` says, and so never more than
+   `--stack` and `--slots` allow. Fitted code keeps rules 1 to 5.
+8. Code that already fits isn't changed, and `--slots` never changes any.
+9. A script is refused if a function takes or returns more values than `--stack` allows, or if its
+   `slots` figure, after any fitting, is unbounded or over `--slots`. That goes for the whole script,
+   whichever function is run.
 
 ## Other rules
+- A call may pass or return more values than the machine can reach. They stay on the stack, and a
+  call only decides whose they are. Whoever uses them has to dig them out.
+- A value "would sink too deep" when the compiler finds no order that avoids it. Rule 6 says when
+  it's sure to find one. Otherwise a function may use memory even though some cleverer order would
+  do without.
+- Only LF or CR LF ends a line. So a comment runs on past a carriage return by itself.
 - Operators and calls run in the order that they're written, even if their value isn't used. Only
   the order of the operands on the stack is the compiler's to pick.
 - A variable can't be declared while another of the same name is in scope.
@@ -53,3 +54,12 @@ SPEC.md leaves these open. Each has the answer that the program follows today.
   store counts as three other moves, and a move in a loop as eight outside it. The search has a
   fixed budget, so the same script always gets the same code, and a very large function gets less
   tuning. A function that needs memory is searched up to nine times, so it's slower to compile.
+- Functions are fitted from the called to their callers. One that's only too high because of what it
+  calls keeps its code if that fits once they're fitted. A fitted function may take the whole stack,
+  whatever its callers then have to store.
+- Under `--stack`, a call that can lead back to its caller has nothing under its arguments.
+- In choosing between plans for a function that has to be fitted, the one with fewer slots wins,
+  whatever its moves cost.
+- A mistake in the script is reported before a refusal for the stack, that before one for slots, and
+  all of them before a `run` of a function that isn't there. A refusal names the first such function
+  in the script, and gives the position of the word `fn`.
