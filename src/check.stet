@@ -2,13 +2,15 @@
 // is judged from the line above it and the code that it jumps to.
 import ./code { Cell, Layout, Line, Move, Program, Routine }
 import ./flow { Operand, Position, Step, Variable }
+import ./needs { Needs }
 
-// Only a program that has passed the check can be listed or run.
-pub type Checked { pub readonly program: Program }
+// Only a program that has passed the check can be listed or run. `needs` has an entry for each of
+// its routines.
+pub type Checked { pub readonly program: Program, pub readonly needs: List<Needs> }
   claim is_right(@program)
 
 pub fn Checked.of(take program: Program) -> Checked? {
-  if is_right(program) { Checked { program } } else { none }
+  if is_right(program) { Checked { needs: needs.measure(program.routines), program } } else { none }
 }
 
 // What the check is for, in the spec's own terms. This covers every line, whether or not it runs.

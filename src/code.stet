@@ -86,6 +86,11 @@ pub fn Instruction.falls_through(self) -> Bool { self is not :jump(_) | :finish 
 // Whether it does a step of the source, and doesn't just prepare for one.
 pub fn Instruction.does_work(self) -> Bool { self is not :label(_) | :move(_) | :jump(_) }
 
+// The routine that each of its calls goes to.
+pub fn Routine.callees(self) -> List<Int> {
+  @lines.filter_map(line => if line.instruction is :call(callee) { Int(callee) } else { none })
+}
+
 // Whether the code below this line does a step of the source before it comes to a jump.
 pub fn Routine.works_before_jumping(self, at: Size) -> Bool {
   any work in at + 1..@lines.size {

@@ -1,5 +1,6 @@
 // Writes stack code as text, with the stack beside each instruction.
 import scan { LineIndex }
+import ./check { Checked }
 import ./code { Cell, Instruction, Layout, Line, Move, Program, Routine }
 import ./machine { Frame }
 
@@ -20,6 +21,15 @@ pub fn list(program: Program, routine: Routine, script: LineIndex) -> Text {
   }
 
   text + summary(routine)
+}
+
+// Returns a row for each routine, with the most that one call of it can hold at once.
+pub fn needs_rows(checked: Checked) -> List<Text> {
+  List.filled_by(checked.needs.size, at => {
+    name = checked.program.routines[at].source.name
+    needs = checked.needs[at]
+    "{name} stack {needs.stack} slots {needs.slots} calls {needs.calls}"
+  })
 }
 
 // Returns a line of `routine` that has just run, with the numbers that the running call has now.

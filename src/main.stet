@@ -1,4 +1,4 @@
-// The command line: reads a script, and lists its stack code or runs it.
+// The command line: reads a script, and lists its stack code, runs it or says what it needs.
 import cli
 import io
 import scan { LineIndex }
@@ -17,8 +17,9 @@ data Options {
 }
 
 type Command =
-  | list(file: cli.FileOrDash)  // print the code, with the stack beside each instruction
-  | run(Run)                    // call a function, and print its results
+  | list(file: cli.FileOrDash)   // print the code, with the stack beside each instruction
+  | run(Run)                     // call a function, and print its results
+  | needs(file: cli.FileOrDash)  // print the most stack, slots and calls that each function holds
 
 data Run {
   file: cli.FileOrDash,
@@ -105,6 +106,10 @@ fn list(script: Script, reach: Reach) {
   }
 }
 
+fn print_needs(script: Script, reach: Reach) {
+  for row in listing.needs_rows(script.compile(reach)) { Console.print(row) }
+}
+
 // Returns the routine to call, if the script has it and it takes that many numbers.
 fn find_routine(checked: Checked, request: Run) -> Size {
   routines = checked.program.routines
@@ -155,6 +160,7 @@ fn main() -> u8 {
     match options.command {
       :list(file) => list(Script.read(file), options.reach)
       :run(request) => run(Script.read(request.file), options.reach, request)
+      :needs(file) => print_needs(Script.read(file), options.reach)
     }
   } catch failure {
     return io.report(failure.trouble.exit_code, "stacker: {system.unquoted_line(failure.message)}")

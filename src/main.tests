@@ -118,6 +118,45 @@ test "a trace shows each slot's own number" with scenarios {
   })
 }
 
+test "needs prints each function's figures, for the code that list prints" with scenarios {
+  with_tool(() => {
+    expect run_command("needs menu") == printed([
+      "line_total stack 3 slots 0 calls 1",
+      "split stack 4 slots 0 calls 1",
+      "toppings stack 6 slots 1 calls 1",
+      "bill stack 10 slots 3 calls 2",
+    ])
+    expect run_command("needs menu --reach 2").stdout.contains("split stack 4 slots 1 calls 1\n")
+  })
+}
+
+const sum = "fn sum(n) \{\n  if n == 0 \{ return 0 }\n  return n + sum(n - 1)\n}\n"
+
+test "needs judges each figure of a recursive function alone" with scenarios {
+  script = sum + """
+    fn down(n) \{
+      if n == 0 \{ return 7 }
+      return down(n - 1)
+    }
+    fn start(n) \{ return sum(n) }
+    """
+  with_tool(() => {
+    expect run_command("needs -", input: script) == printed([
+      "sum stack unbounded slots 0 calls unbounded",
+      "down stack 3 slots 0 calls unbounded",
+      "start stack unbounded slots 0 calls unbounded",
+    ])
+  })
+}
+
+test "needs treats a file and its mistakes as list does" with scenarios {
+  (arguments, input) = each(("missing", ""), ("binary", ""), ("-", ""), ("-", "fn f() \{ }"))
+  with_tool(() => {
+    expect run_command("needs {arguments}", input: input)
+      == run_command("list {arguments}", input: input)
+  })
+}
+
 test "a mistake in a script exits with 1" with scenarios {
   with_tool(() => {
     expect run_command("list -", input: "fn f() \{\n  return tax\n}")

@@ -1,5 +1,5 @@
-// Makes valid scripts that always finish, with every kind of statement and many values live at
-// once.
+// Makes valid scripts with every kind of statement and many values live at once. All but those from
+// `calling_script` always finish.
 import random
 import ./lower
 import ./parser
@@ -64,6 +64,29 @@ pub fn plain_script(seed: Int) -> Text {
   })
 
   "fn f({parameters}) \{\n{body}return {results.join(", ")}\n}\n"
+}
+
+// Several short functions that call one another every which way, often with nothing left to do.
+pub fn calling_script(seed: Int) -> Text {
+  var writer = Writer { rng: random.new(seed) }
+  functions = List.filled_by(writer.rng.between(1, 7), at => {
+    Callee { name: "f{at}", parameter_count: writer.rng.below(5), result_count: 1, depth_at: none }
+  })
+
+  var text = ""
+  for at, function in functions {
+    writer.variables = writer.fresh_names(function.parameter_count)
+    writer.callees = if writer.rng.chance(0.3) { functions } else { functions[at + 1..] }
+    results = List.filled_by(2, _ => {
+      call = writer.call(1, writer.rng.below(2)) else writer.expression(2)
+      if writer.rng.chance(0.3) { "{call} - {writer.expression(1)}" } else { call }
+    })
+
+    text += "fn {function.name}({writer.variables.join(", ")}) \{\n"
+    text += "if {writer.expression(0)} \{ return {results[0]} }\nreturn {results[1]}\n}\n"
+  }
+
+  text
 }
 
 fn Writer.callee(edit self, name: Str, parameter_count: Int, recurses: Bool) -> Callee {
