@@ -2,12 +2,13 @@
 import ./assemble
 import ./check { Checked }
 import ./code { Program, Reach }
+import ./limits { Limits }
 import ./lower
 import ./parser
 import ./plan { Problem }
 import ./search
 
-pub fn compile(script: Str, reach: Reach) -> Checked {
+pub fn compile(script: Str, reach: Reach, limits: Limits = Limits {}) -> Checked {
   claim if succeeds { result.program.reach == reach }
 
   // The code was checked against this script's steps, with none left out or changed on the way.
@@ -15,10 +16,13 @@ pub fn compile(script: Str, reach: Reach) -> Checked {
     result.program.routines.map(routine => routine.source) == functions
   }
 
-  routines = lower.lower(parser.parse(script)).map(function => {
+  parsed = parser.parse(script)
+  routines = lower.lower(parsed).map(function => {
     problem = Problem(function, reach)
     assemble.assemble(function, search.best_plan(problem))
   })
 
-  Checked.of(Program { reach, routines }) else panic("the planned code failed its check")
+  checked = Checked.of(Program { reach, routines }) else panic("the planned code failed its check")
+  limits.refuse_too_many_slots(parsed, checked.needs)
+  checked
 }

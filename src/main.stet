@@ -6,13 +6,15 @@ import system
 import ./check { Checked }
 import ./code { Reach }
 import ./compiler
+import ./limits { Limits, SlotLimit }
 import ./listing
 import ./machine
 import ./syntax { ScriptError }
 
 // Compiles functions with named variables into code for a small stack machine.
 data Options {
-  reach: Reach = 4,  // how many values from the top of the stack the machine can reach
+  reach: Reach = 4,   // how many values from the top of the stack the machine can reach
+  slots: SlotLimit?,  // refuse the script if a call could hold more memory slots than this
   command: Command,
 }
 
@@ -31,7 +33,10 @@ data Run {
 
 type CallLimit = Int where it >= 1
 
-Options is cli.Cli { reach as "-r --reach N", command as "COMMAND" }
+Options is cli.Cli {
+  reach as "-r --reach N", slots as "--slots N", command as "COMMAND"
+}
+
 Run is cli.Cli { file as "FILE", function as "FUNCTION", numbers as "NUMBER" }
 
 // All code that's listed or run was compiled from the script that was read, and has passed the
@@ -40,7 +45,7 @@ claim before listing.list(program, routine, _) {
   check.is_right(program)
     and program.routines.has(routine)
     and (any Script.read(_) returned script {
-      any compiler.compile(text, _) returned checked {
+      any compiler.compile(text, _, _) returned checked {
         text == script.text and checked.program == program
       }
     })
@@ -48,7 +53,7 @@ claim before listing.list(program, routine, _) {
 }
 
 claim before machine.run(checked, _, _, _, _) {
-  (any Script.read(_) returned script { compiler.compile(script.text, _) returned checked })
+  (any Script.read(_) returned script { compiler.compile(script.text, _, _) returned checked })
     and any cli.read<Options>(_, _, _, _, _) returned options {
       checked.program.reach == options.reach
     }
@@ -64,6 +69,8 @@ claim before machine.run(checked, routine, numbers, max_calls, _) {
       and max_calls == request.max_calls
   }
 }
+
+fn Options.limits(self) -> Limits { Limits { slots: @slots } }
 
 table Trouble | exit_code: u8 {
   bad_script  | 1
@@ -91,14 +98,14 @@ fn Script.failure(self, trouble: Trouble, offset: Size, message: Str) -> Failure
   Failure { trouble, message: "{@name}:{position.line}:{position.column}: {message}" }
 }
 
-fn Script.compile(self, reach: Reach) -> Checked {
-  compiler.compile(@text, reach) catch ScriptError(e) {
+fn Script.compile(self, options: Options) -> Checked {
+  compiler.compile(@text, options.reach, options.limits()) catch ScriptError(e) {
     fail @failure(:bad_script, e.offset, e.message)
   }
 }
 
-fn list(script: Script, reach: Reach) {
-  checked = script.compile(reach)
+fn list(script: Script, options: Options) {
+  checked = script.compile(options)
   lines = LineIndex.new(script.text)
   for at, routine in checked.program.routines {
     if at > 0 { Console.print("") }
@@ -106,8 +113,8 @@ fn list(script: Script, reach: Reach) {
   }
 }
 
-fn print_needs(script: Script, reach: Reach) {
-  for row in listing.needs_rows(script.compile(reach)) { Console.print(row) }
+fn print_needs(script: Script, options: Options) {
+  for row in listing.needs_rows(script.compile(options)) { Console.print(row) }
 }
 
 // Returns the routine to call, if the script has it and it takes that many numbers.
@@ -128,8 +135,8 @@ fn find_routine(checked: Checked, request: Run) -> Size {
   index
 }
 
-fn run(script: Script, reach: Reach, request: Run) {
-  checked = script.compile(reach)
+fn run(script: Script, options: Options, request: Run) {
+  checked = script.compile(options)
   lines = LineIndex.new(script.text)
   routine = find_routine(checked, request)
   results = machine.run(
@@ -158,9 +165,9 @@ fn main() -> u8 {
   options = cli.read<Options>("stacker") catch e { return cli.report(e) }
   {
     match options.command {
-      :list(file) => list(Script.read(file), options.reach)
-      :run(request) => run(Script.read(request.file), options.reach, request)
-      :needs(file) => print_needs(Script.read(file), options.reach)
+      :list(file) => list(Script.read(file), options)
+      :run(request) => run(Script.read(request.file), options, request)
+      :needs(file) => print_needs(Script.read(file), options)
     }
   } catch failure {
     return io.report(failure.trouble.exit_code, "stacker: {system.unquoted_line(failure.message)}")

@@ -157,6 +157,25 @@ test "needs treats a file and its mistakes as list does" with scenarios {
   })
 }
 
+test "--slots refuses the whole script at its first function that needs more" with scenarios {
+  command = each("list menu", "needs menu", "run menu split 1000 3", "run menu missing")
+  with_tool(() => {
+    expect run_command("{command} --slots 0")
+      == refused(1, "menu:18:1: `toppings` needs 1 slot, but --slots is 0")
+    expect run_command("{command} --slots 2")
+      == refused(1, "menu:30:1: `bill` needs 3 slots, but --slots is 2")
+    expect run_command("{command} --slots 3") == run_command(command)
+  })
+}
+
+test "no number of slots is enough for an unbounded figure" with scenarios {
+  script = "  fn\nf(a, b, c) \{ return f(a - c - b + a, 1, 2) }"
+  with_tool(() => {
+    expect run_command("list - --reach 2 --slots 1000000", input: script)
+      == refused(1, "<stdin>:1:3: `f` needs unbounded slots, but --slots is 1000000")
+  })
+}
+
 test "a mistake in a script exits with 1" with scenarios {
   with_tool(() => {
     expect run_command("list -", input: "fn f() \{\n  return tax\n}")
@@ -180,6 +199,7 @@ test "a wrong request exits with 2" with scenarios {
     expect run_command("run menu split 1") == refused(2, "`split` takes 2 numbers, not 1")
     expect run_command("run menu split 1 9223372036854775808").exit_code == 2
     expect run_command("list menu --reach 1").exit_code == 2
+    expect run_command("list menu --slots -1").exit_code == 2
   })
 }
 

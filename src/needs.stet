@@ -14,6 +14,8 @@ Figure is Shown {
   }
 }
 
+pub fn Figure.is_within(self, limit: Int) -> Bool { self is :bounded(most) and most <= limit }
+
 pub data Needs { stack: Figure, slots: Figure, calls: Figure }
 
 pub table Needs.of(self, resource: Resource) -> Figure {

@@ -72,6 +72,7 @@ fn Parser.names(edit self, expected: Str = "a name") -> List<Name> {
 }
 
 fn Parser.function(edit self) -> Function {
+  offset = @offset()
   if not @eat_keyword("fn") { fail @error("expected `fn`") }
   name = @name()
   @consume("(")
@@ -80,7 +81,7 @@ fn Parser.function(edit self) -> Function {
   body = @block()
   result_count = @result_count.take()
     else fail ScriptError { offset: name.offset, message: "`{name.text}` has no `return`" }
-  Function { name, parameters, result_count, body }
+  Function { offset, name, parameters, result_count, body }
 }
 
 fn Parser.block(edit self) -> List<Statement> {

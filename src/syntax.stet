@@ -33,4 +33,10 @@ pub type StatementKind =
 
 pub data Guarded { condition: Condition, body: List<Statement> }
 
-pub data Function { name: Name, parameters: List<Name>, result_count: Size, body: List<Statement> }
+pub data Function {
+  offset: Size,  // of the word `fn`
+  name: Name,
+  parameters: List<Name>,
+  result_count: Size,
+  body: List<Statement>,
+}
