@@ -1,19 +1,26 @@
 // Brings a step's operands to the top of the stack, and decides what goes to memory when one of
-// them is too deep.
+// them is too deep, or the stack would be too high.
 import ./code { Cell }
 import ./flow { Variable }
 import ./shuffle { Shuffle }
 
 // Puts `operands` on top, in order. The variables in `spent` are moved there, and the others are
-// copied. `wait` says how long it is until a variable is next read.
+// copied. `wait` says how long it is until a variable is next read. At most `max_under` cells are
+// left under them.
 pub fn bring_up(
   edit shuffle: Shuffle,
   operands: [Cell],
   spent: [Variable],
   wait: fn(Variable) -> Int,
+  max_under: Int = Int.max_value(),
 ) {
   loop {
     target = goal(shuffle, operands, spent)
+    if target.size - operands.size > max_under {
+      shuffle.evict(excess(shuffle, operands, spent, wait))
+      continue
+    }
+
     if shuffle.try_reshape(target) { return }
     position = victim(shuffle, operands, wait) else return shuffle.reshape(target)
     needs_store = shuffle.is_only_copy(shuffle.now.stack[position])
@@ -74,8 +81,7 @@ fn cells_to_take(shuffle: Shuffle, operands: [Cell], spent: [Variable]) -> List<
   is_taken
 }
 
-// Chooses a cell within reach whose removal would bring an operand closer: one that can just be
-// dropped, or else the one that can wait longest in memory.
+// Chooses a cell within reach whose removal would bring an operand closer.
 fn victim(shuffle: Shuffle, operands: [Cell], wait: fn(Variable) -> Int) -> Size? {
   deepest = try operands.filter_map(operand => shuffle.depth_of(operand)).max()
   var candidates = List<Size>()
@@ -83,6 +89,28 @@ fn victim(shuffle: Shuffle, operands: [Cell], wait: fn(Variable) -> Int) -> Size
     if not operands.has(shuffle.now.stack[at]) { candidates.push(at) }
   }
 
+  least_needed(shuffle, candidates, wait)
+}
+
+// Chooses a cell within reach that would be left under the operands. If only operands are within
+// reach, the top one has to make way.
+fn excess(
+  shuffle: Shuffle,
+  operands: [Cell],
+  spent: [Variable],
+  wait: fn(Variable) -> Int,
+) -> Size {
+  is_taken = cells_to_take(shuffle, operands, spent)
+  var candidates = List<Size>()
+  for at in shuffle.floor()..shuffle.height() {
+    if not is_taken[at] { candidates.push(at) }
+  }
+
+  least_needed(shuffle, candidates, wait) else (shuffle.height() - 1)
+}
+
+// Prefers a cell that can just be dropped, and then the one that can wait longest in memory.
+fn least_needed(shuffle: Shuffle, candidates: [Size], wait: fn(Variable) -> Int) -> Size? {
   candidates.max_by(at => {
     cell = shuffle.now.stack[at]
     if cell.variable() is some(variable) and shuffle.is_only_copy(cell) {

@@ -37,17 +37,37 @@ pub fn Choices.toggled(self, tweak: Tweak) -> Choices {
   changed
 }
 
+// The stack that a function has to fit. `callees` has how much of it each called function takes,
+// counting its arguments.
+pub data Room { height: Int, callees: Map<Size, Int> = Map() }
+
 // All that stays the same from one plan of a function to the next.
 pub data Problem {
   function: read flow.Function,
   reach: Reach,
+  room: Room?,
   liveness: Liveness,
   stagings: Map<Position, List<Staging>>,
 }
 
-pub fn Problem.new(function: flow.Function, reach: Reach) -> Problem {
+pub fn Problem.new(function: flow.Function, reach: Reach, take room: Room? = none) -> Problem {
   liveness = Liveness.of(function)
-  Problem { function, reach, stagings: staging.stagings(function, liveness), liveness }
+  Problem { function, reach, room, stagings: staging.stagings(function, liveness), liveness }
+}
+
+fn Problem.max_height(self) -> Int { @room?.height else Int.max_value() }
+
+// How many values may stay under the step's operands.
+fn Problem.max_under(self, step: Step) -> Int {
+  if step.action is :call(callee) and @room is some(room) {
+    return room.height - (room.callees.get(callee) else panic("the room has each callee"))
+  }
+
+  @max_height() - step.operands.size
+}
+
+fn Problem.shuffle(self, take now: Arrangement) -> Shuffle {
+  Shuffle { reach: @reach, max_height: @max_height(), now }
 }
 
 type Planner {
@@ -162,7 +182,7 @@ fn Planner.arrival(self, from: Size, to: Size) -> Arrangement {
 }
 
 fn Planner.crossing(self, from: Size, to: Size, start: Arrangement) -> List<Move> {
-  var shuffle = Shuffle { reach: @problem.reach, now: @arrival(from, to) }
+  var shuffle = @problem.shuffle(@arrival(from, to))
   shuffle.reshape(start.stack)
   shuffle.moves
 }
@@ -175,7 +195,7 @@ fn Planner.connect(edit self, from: Size, to: Size, start: Arrangement) {
 }
 
 fn Planner.without_junk(self, take arrangement: Arrangement) -> Arrangement {
-  var shuffle = Shuffle { reach: @problem.reach, now: arrangement }
+  var shuffle = @problem.shuffle(arrangement)
   shuffle.drop_junk()
   shuffle.now
 }
@@ -199,7 +219,7 @@ pub fn Problem.narrowed(self, arrangement: Arrangement, block: Size) -> Arrangem
 // Steps
 
 fn Planner.plan_step(self, take now: Arrangement, position: Position, step: Step) -> StepPlan {
-  var shuffle = Shuffle { reach: @problem.reach, now }
+  var shuffle = @problem.shuffle(now)
   cells = step.operands.map(operand => Cell.value(operand))
   if @choices.tweaks.has(:tidy) { shuffle.drop_junk() }
   @park(edit shuffle, cells)
@@ -243,11 +263,18 @@ fn Planner.stage(self, edit shuffle: Shuffle, position: Position) {
   liveness = @problem.liveness
   stagings = @problem.stagings.get(position) else return
   for early in stagings {
-    if not @choices.tweaks.has(:stage(early)) { continue }
+    max_under = shuffle.max_height - early.count
+    if not @choices.tweaks.has(:stage(early)) or max_under < 0 { continue }
     consumer = @problem.function.blocks[position.block].steps[early.consumer.step]
     cells = consumer.operands[..early.count].map(operand => Cell.value(operand))
     spent = liveness.endings(early.consumer).last_uses
-    operands.bring_up(edit shuffle, cells, spent, variable => liveness.wait(position, variable))
+    operands.bring_up(
+      edit shuffle,
+      cells,
+      spent,
+      variable => liveness.wait(position, variable),
+      max_under,
+    )
   }
 }
 
@@ -262,7 +289,14 @@ fn Planner.compute(
   liveness = @problem.liveness
   endings = liveness.endings(position)
   spent: [Variable] = if @choices.tweaks.has(:keep(position)) { [] } else { endings.last_uses }
-  operands.bring_up(edit shuffle, cells, spent, variable => liveness.wait(position, variable))
+  max_under = @problem.max_under(step)
+  operands.bring_up(
+    edit shuffle,
+    cells,
+    spent,
+    variable => liveness.wait(position, variable),
+    max_under,
+  )
 
   var after = take shuffle.now
   after.stack.truncate(after.stack.size - cells.size)

@@ -93,3 +93,40 @@ test "a function uses no memory if nothing can sink too deep" (seed: Int) {
     )
   }
 }
+
+// Each function takes as much room as its arguments or results, or some more.
+fn random_room(edit rng: random.Rng, functions: [flow.Function], height: Int) -> Room {
+  var room = Room { height }
+  for at, callee in functions {
+    room.callees[at] = rng.between(max(callee.parameter_count, callee.result_count), height)
+  }
+
+  room
+}
+
+fn expect_within(routine: code.Routine, room: Room, functions: [flow.Function]) {
+  for line in routine.lines {
+    expect line.layout.stack.size <= room.height
+    :call(callee) = line.instruction else continue
+    under = line.layout.stack.size - functions[callee].result_count
+    expect room.callees.get(callee) is some(taken) and under + taken <= room.height
+  }
+}
+
+test "any choices give code that passes the check and keeps within its room" {
+  set_time_limit(120s)
+  reach = each(2, 3, 4, 7)
+  var rng = random.new(reach)
+  for seed in 0..400 {
+    functions = lower.lower(parser.parse(random_scripts.script(rng.below(1_000_000), seed % 8)))
+    widest = functions.map(function => max(function.parameter_count, function.result_count)).max()
+    room = random_room(edit rng, functions, max(widest else 0, 5) + rng.below(2))
+    routines = functions.map(function => {
+      problem = Problem(function, reach, room)
+      assemble.assemble(function, Plan.of(problem, random_choices(edit rng, problem)))
+    })
+
+    expect check.is_right(Program { reach, routines })
+    for routine in routines { expect_within(routine, room, functions) }
+  }
+}

@@ -4,6 +4,7 @@ import ./code { Reach }
 import ./flow { Position, Variable }
 import ./plan { Choices, Plan, Problem, Tweak }
 import ./shuffle { Arrangement }
+import ./slots { Slots }
 
 // A search stops once its plans have this many steps and cells in all. That's a
 // fraction of a second, and a function of a hundred steps rarely needs it all.
@@ -13,8 +14,8 @@ const max_effort = 1_000_000
 // up to every reach that might be asked for.
 const other_reaches: List<Reach> = [Int.max_value(), 8, 7, 6, 5, 4, 3, 2]
 
-// Whether a plan uses memory, and then its cost. So nothing is stored just to save some swaps.
-type Rank = (Bool, Int)
+// A plan's use of memory, and then its cost. So nothing is stored just to save some swaps.
+type Rank = (Int, Int)
 
 type Search { problem: read Problem, choices: Choices, best: Plan, rank: Rank, effort: Int }
 
@@ -24,7 +25,11 @@ pub fn best_plan(problem: Problem) -> Plan {
 
   // A search can settle on a store that another order would have avoided. The search for another
   // reach tries other orders, and the plan that it finds may do for this one too.
-  var other_problem = copy problem
+  var other_problem = Problem { ..problem, reach: Int.max_value() }
+  if problem.room is not none and Plan.of(other_problem, Choices {}.toggled(:tidy)).uses_memory() {
+    return plan  // No order can help, since there are more values than the stack holds.
+  }
+
   for reach in other_reaches {
     if reach == problem.reach { continue }
     other_problem.reach = reach
@@ -56,7 +61,19 @@ fn searched(problem: Problem) -> Plan {
   }
 }
 
-fn rank_of(plan: Plan, problem: Problem) -> Rank { (plan.uses_memory(), plan.cost(problem)) }
+// In fitting a function to its room, each slot counts. Otherwise it only matters whether it has
+// any.
+fn rank_of(plan: Plan, problem: Problem) -> Rank {
+  memory = if problem.room is not none {
+    Slots.of(plan).count
+  } else if plan.uses_memory() {
+    1
+  } else {
+    0
+  }
+
+  (memory, plan.cost(problem))
+}
 
 fn size(plan: Plan) -> Int {
   plan.blocks.sum(

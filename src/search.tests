@@ -53,3 +53,12 @@ test "the search makes random functions cheaper" {
 
   expect best * 100 <= first * 85
 }
+
+test "a function is fitted to its room by dropping junk if that's enough, and else by few slots" {
+  script = "fn f(unused, a, b, c) \{ return (a + 1) * b + c }"
+  functions = lower.lower(parser.parse(script))
+  expect Slots.of(best_plan(Problem(functions[0], 4, plan.Room { height: 4 }))).count == 0
+
+  crowded = lower.lower(parser.parse("fn f(a, b, c, d) \{ return (a + 1) * b + c - d }"))
+  expect Slots.of(best_plan(Problem(crowded[0], 4, plan.Room { height: 4 }))).count == 1
+}

@@ -6,10 +6,21 @@ import ./flow { Variable }
 // own, with the same number.
 pub data Arrangement { stack: List<Cell>, saved: Set<Variable> = Set() }
 
-// An arrangement that's being changed, and the moves so far. No move loses a variable's value.
-pub data Shuffle { reach: Reach, now: Arrangement, moves: List<Move> = [] }
+// An arrangement that's being changed, and the moves so far. No move loses a variable's value. The
+// stack stays within `max_height`, so long as each target does.
+pub data Shuffle {
+  reach: Reach,
+  max_height: Int = Int.max_value(),
+  now: Arrangement,
+  moves: List<Move> = [],
+}
 
 pub fn Shuffle.height(self) -> Size { @now.stack.size }
+
+// A copy to try some moves on, which has none yet.
+fn Shuffle.trial(self) -> Shuffle {
+  Shuffle { reach: @reach, max_height: @max_height, now: @now }
+}
 
 // The lowest position that an instruction can reach.
 pub fn Shuffle.floor(self) -> Size { max(@height() - @reach, 0) }
@@ -77,7 +88,7 @@ pub fn Shuffle.reshape(edit self, target: [Cell]) {
 
 // Like `reshape`, but changes nothing and returns false if it sees no short way within reach.
 pub fn Shuffle.try_reshape(edit self, target: [Cell]) -> Bool {
-  var attempt = Attempt.new(Shuffle { reach: @reach, now: @now }, target)
+  var attempt = Attempt.new(@trial(), target)
   while attempt.first_wrong() is some(position) {
     if not attempt.improve(position) { return false }
   }
@@ -98,7 +109,7 @@ pub fn Shuffle.try_rebuild(edit self, target: [Cell]) -> Bool {
     if carried.size > @reach { return false }
     if not carried.all(cell => @now.stack[base..].has(cell)) { continue }
 
-    var rebuilt = Shuffle { reach: @reach, now: @now }
+    var rebuilt = @trial()
     if rebuilt.thin_out(base, carried) and rebuilt.build_up(base, carried, target) {
       @now = rebuilt.now
       @moves.append(rebuilt.moves)
@@ -208,9 +219,11 @@ fn Attempt.improve(edit self, first_wrong: Size) -> Bool {
     return true
   }
 
-  // A missing value is pushed, and the next move swaps it into its gap.
+  // A missing value is pushed, and the next move swaps it into its gap. No other move can take
+  // the stack higher than both where it began and the target.
   if find_between(first_wrong, high, at => @is_wrong(at) and @is_missing(@target[at])) is some(gap)
       and height - gap < @shuffle.reach
+      and height < @shuffle.max_height
       and @fetch(@target[gap]) {
     return true
   }

@@ -45,16 +45,17 @@ fn stacks_of(letters: Str) -> List<Text> {
 }
 
 // Replays the moves. The variables that aren't on the stack start in their slots.
-fn expect_reshaped(from: [Cell], to: [Cell], reach: Reach) {
+fn expect_reshaped(from: [Cell], to: [Cell], reach: Reach, max_height: Int = Int.max_value()) {
   variables: List<Variable> = [0, 1, 2, 3, 4, 5]
   saved = Set.of(variables.filter(variable => not from.has(holding(variable))))
   slots = variables.map(variable => if saved.has(variable) { holding(variable) } else { Cell.junk })
   var layout = Layout { stack: from, slots }
-  var shuffle = Shuffle { reach, now: Arrangement { stack: from, saved } }
+  var shuffle = Shuffle { reach, max_height, now: Arrangement { stack: from, saved } }
   shuffle.reshape(to)
   for move in shuffle.moves {
     expect move.depth() <= reach
     layout = layout.after(move)
+    expect layout.stack.size <= max_height
   }
 
   expect layout.stack.size == to.size
@@ -69,6 +70,16 @@ test "every short stack can become every other" {
   stacks = stacks_of("abc_").map(stack => cells(stack))
   for from in stacks {
     for to in stacks { expect_reshaped(from, to, reach) }
+  }
+}
+
+test "every short stack can become every other with no room to spare" {
+  reach = each(2, 3, 4)
+  stacks = stacks_of("abc_").map(stack => cells(stack))
+  for from in stacks {
+    for to in stacks {
+      expect_reshaped(from, to, reach, max_height: max(from.size, to.size))
+    }
   }
 }
 

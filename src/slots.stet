@@ -4,7 +4,7 @@ import ./flow { Variable }
 import ./plan { Plan }
 import ./shuffle { Arrangement }
 
-pub type Slots { by_variable: Map<Variable, Size> = Map(), count: Size = 0 }
+pub type Slots { by_variable: Map<Variable, Size> = Map(), pub readonly count: Size = 0 }
 
 pub fn Slots.of(plan: Plan) -> Slots {
   var slots = Slots {}
