@@ -211,11 +211,15 @@ pub fn is_result(cell: Cell, targets: [Variable], index: Int) -> Bool {
 // Whether each cell that's listed after an assignment already held that value before it.
 pub fn renames(before: Layout, step: Step, after: Layout) -> Bool {
   step.operands.size == step.targets.size
-    and survive(before.slots, after.slots, step.targets)
-    and before.stack.size == after.stack.size
-    and every at in 0..after.stack.size {
-      after.stack[at] is :junk or before.stack[at] == origin(after.stack[at], step)
-    }
+    and are_renamed(before.stack, step, after.stack)
+    and are_renamed(before.slots, step, after.slots)
+}
+
+pub fn are_renamed(before: [Cell], step: Step, after: [Cell]) -> Bool {
+  require step.operands.size == step.targets.size
+
+  before.size == after.size
+    and every at in 0..after.size { after[at] is :junk or before[at] == origin(after[at], step) }
 }
 
 // Returns what a value was called before the assignment.

@@ -66,3 +66,18 @@ test "code is refused if it goes round forever instead of doing the next step" {
     line(:jump(5), "__", (2, 0)),
   ])
 }
+
+// Whether `a, b = b, 7` may turn the one set of slots into the other.
+fn renames_slots(before: Str, after: Str) -> Bool {
+  step = Step { action: :assign, operands: [:variable(1), :number(7)], targets: [0, 1], offset: 0 }
+  renames(Layout { stack: [], slots: samples.cells(before) }, step, Layout {
+    stack: [],
+    slots: samples.cells(after),
+  })
+}
+
+test "an assignment may rename a value in memory, but not leave an old one under its name" {
+  expect renames_slots("b7c", each("abc", "a_c", "a7_"))
+  expect not renames_slots("b7c", each("bbc", "bac", "aba", "ab"))
+  expect not renames_slots("a", "a")
+}
