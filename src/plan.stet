@@ -1,4 +1,5 @@
 // Decides where each value is at each step of a function, and which moves get it there.
+import ./assignments
 import ./code { Cell, Move, Reach, holding }
 import ./flow { Position, Role, Step, Variable }
 import ./liveness { Liveness }
@@ -11,7 +12,13 @@ import ./staging { Staging }
 const max_proposals = 4
 
 // The moves come before the step. With `is_mirrored`, its two operands are in the other order.
-pub data StepPlan { moves: List<Move>, is_mirrored: Bool = false, after: Arrangement }
+// With `is_piecemeal`, the moves are done with some of its operands before they get to the others.
+pub data StepPlan {
+  moves: List<Move>,
+  is_mirrored: Bool = false,
+  is_piecemeal: Bool = false,
+  after: Arrangement,
+}
 
 pub data BlockPlan { start: Arrangement, steps: List<StepPlan> = [] }
 
@@ -231,6 +238,7 @@ fn Planner.plan_step(self, take now: Arrangement, position: Position, step: Step
       StepPlan { moves: shuffle.moves, after: shuffle.now }
     }
     :assign if @can_rename(shuffle.now, position, step) => @rename(shuffle, position, step)
+    :assign if @problem.room is not none => @assign_piecemeal(shuffle, position, step)
     :binary(operator) if operator.mirrored() is not none => {
       straight = @compute(shuffle, cells, position, step)
       mirrored = @compute(shuffle, cells.reversed(), position, step)
@@ -300,7 +308,7 @@ fn Planner.compute(
 
   var after = take shuffle.now
   after.stack.truncate(after.stack.size - cells.size)
-  forget(edit after, endings.last_uses)
+  after.forget(endings.last_uses)
   for target in step.targets {
     after.stack.push(if endings.unused.has(target) { :junk } else { holding(target) })
   }
@@ -322,7 +330,7 @@ fn Planner.rename(self, take shuffle: Shuffle, position: Position, step: Step) -
   })
 
   var after = take shuffle.now
-  forget(edit after, endings.last_uses)
+  after.forget(endings.last_uses)
   for index, target in step.targets {
     if not endings.unused.has(target) { after.stack[places[index]] = holding(target) }
   }
@@ -330,9 +338,20 @@ fn Planner.rename(self, take shuffle: Shuffle, position: Position, step: Step) -
   StepPlan { moves: shuffle.moves, after }
 }
 
-fn forget(edit arrangement: Arrangement, variables: [Variable]) {
-  for variable in variables { _ = arrangement.saved.swap_remove(variable) }
-  for edit cell in arrangement.stack {
-    if cell.variable() is some(variable) and variables.has(variable) { cell = :junk }
-  }
+fn Planner.assign_piecemeal(
+  self,
+  take shuffle: Shuffle,
+  position: Position,
+  step: Step,
+) -> StepPlan {
+  liveness = @problem.liveness
+  assignments.assign(
+    edit shuffle,
+    step,
+    liveness.endings(position),
+    @problem.function.variable_names.size,
+    variable => liveness.wait(position.following(), variable),
+  )
+
+  StepPlan { moves: shuffle.moves, is_piecemeal: true, after: shuffle.now }
 }

@@ -120,7 +120,7 @@ test "any choices give code that passes the check and keeps within its room" {
   for seed in 0..400 {
     functions = lower.lower(parser.parse(random_scripts.script(rng.below(1_000_000), seed % 8)))
     widest = functions.map(function => max(function.parameter_count, function.result_count)).max()
-    room = random_room(edit rng, functions, max(widest else 0, 5) + rng.below(2))
+    room = random_room(edit rng, functions, max(widest else 0, 2) + rng.below(2))
     routines = functions.map(function => {
       problem = Problem(function, reach, room)
       assemble.assemble(function, Plan.of(problem, random_choices(edit rng, problem)))

@@ -6,6 +6,14 @@ import ./flow { Variable }
 // own, with the same number.
 pub data Arrangement { stack: List<Cell>, saved: Set<Variable> = Set() }
 
+// Gives up the places that these variables have.
+pub fn Arrangement.forget(edit self, variables: [Variable]) {
+  for variable in variables { _ = @saved.swap_remove(variable) }
+  for edit cell in @stack {
+    if cell.variable() is some(variable) and variables.has(variable) { cell = :junk }
+  }
+}
+
 // An arrangement that's being changed, and the moves so far. No move loses a variable's value. The
 // stack stays within `max_height`, so long as each target does.
 pub data Shuffle {

@@ -25,8 +25,21 @@ fn conflicts(plan: Plan) -> Map<Variable, Set<Variable>> {
   for block in plan.blocks {
     var saved = copy block.start.saved
     for step in block.steps {
-      for move in step.moves {
+      var last_loads = Map<Variable, Size>()
+      for at, move in step.moves {
+        if step.is_piecemeal and move is :load(variable) { last_loads[variable] = at }
+      }
+
+      for at, move in step.moves {
         :store(variable) = move else continue
+
+        // An assignment's targets can have the slots of the operands that it's done with.
+        if step.is_piecemeal {
+          saved.retain(other => {
+            step.after.saved.has(other) or last_loads.get(other) is some(load) and load > at
+          })
+        }
+
         found.get_or_insert(variable, Set()).add_all(saved)
         for other in saved { found.get_or_insert(other, Set()).add(variable) }
         saved.add(variable)
