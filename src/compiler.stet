@@ -2,6 +2,7 @@
 import ./assemble
 import ./check { Checked }
 import ./code { Program, Reach }
+import ./fitting
 import ./limits { Limits }
 import ./lower
 import ./parser
@@ -17,12 +18,22 @@ pub fn compile(script: Str, reach: Reach, limits: Limits = Limits {}) -> Checked
   }
 
   parsed = parser.parse(script)
-  routines = lower.lower(parsed).map(function => {
+  sources = lower.lower(parsed)
+  limits.refuse_too_wide(parsed)
+
+  var routines = sources.map(function => {
     problem = Problem(function, reach)
     assemble.assemble(function, search.best_plan(problem))
   })
 
+  if limits.stack is some(height) { fitting.fit(edit routines, reach, height) }
+
   checked = Checked.of(Program { reach, routines }) else panic("the planned code failed its check")
+  if limits.stack is some(height)
+      and not checked.needs.all(needs => needs.stack.is_within(height)) {
+    panic("the fitted code is too high")
+  }
+
   limits.refuse_too_many_slots(parsed, checked.needs)
   checked
 }

@@ -2,9 +2,25 @@
 import ./needs { Needs }
 import ./syntax { Function, ScriptError }
 
+// An operator needs two values.
+pub type StackLimit = Int where it >= 2
+
 pub type SlotLimit = Int where it >= 0
 
-pub data Limits { slots: SlotLimit? = none }
+pub data Limits { stack: StackLimit? = none, slots: SlotLimit? = none }
+
+// A function's arguments are all on the stack at once, and so are its results.
+pub fn Limits.refuse_too_wide(self, functions: [Function]) {
+  limit = @stack else return
+  for function in functions {
+    var reasons = List<Text>()
+    if function.parameters.size > limit { reasons.push("takes {function.parameters.size} values") }
+    if function.result_count > limit { reasons.push("returns {function.result_count} values") }
+    if not reasons.is_empty() {
+      fail refusal(function, "{reasons.join(" and ")}, but --stack is {limit}")
+    }
+  }
+}
 
 // `needs` has an entry for each function.
 pub fn Limits.refuse_too_many_slots(self, functions: [Function], needs: [Needs]) {

@@ -6,15 +6,16 @@ import system
 import ./check { Checked }
 import ./code { Reach }
 import ./compiler
-import ./limits { Limits, SlotLimit }
+import ./limits { Limits, SlotLimit, StackLimit }
 import ./listing
 import ./machine
 import ./syntax { ScriptError }
 
 // Compiles functions with named variables into code for a small stack machine.
 data Options {
-  reach: Reach = 4,   // how many values from the top of the stack the machine can reach
-  slots: SlotLimit?,  // refuse the script if a call could hold more memory slots than this
+  reach: Reach = 4,    // how many values from the top of the stack the machine can reach
+  stack: StackLimit?,  // fit the code to a stack that holds this many values
+  slots: SlotLimit?,   // refuse the script if a call could hold more memory slots than this
   command: Command,
 }
 
@@ -34,7 +35,7 @@ data Run {
 type CallLimit = Int where it >= 1
 
 Options is cli.Cli {
-  reach as "-r --reach N", slots as "--slots N", command as "COMMAND"
+  reach as "-r --reach N", stack as "--stack N", slots as "--slots N", command as "COMMAND"
 }
 
 Run is cli.Cli { file as "FILE", function as "FUNCTION", numbers as "NUMBER" }
@@ -70,7 +71,7 @@ claim before machine.run(checked, routine, numbers, max_calls, _) {
   }
 }
 
-fn Options.limits(self) -> Limits { Limits { slots: @slots } }
+fn Options.limits(self) -> Limits { Limits { stack: @stack, slots: @slots } }
 
 table Trouble | exit_code: u8 {
   bad_script  | 1

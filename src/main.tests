@@ -176,6 +176,71 @@ test "no number of slots is enough for an unbounded figure" with scenarios {
   })
 }
 
+test "--stack has a caller make room for a function that already fits" with scenarios {
+  script = """
+    fn markup(price, rate) \{ return price * rate + price }
+    fn order(fee, tip, price, rate) \{ return markup(price, rate) + tip + fee }
+    """
+  with_tool(() => {
+    expect run_command("needs - --stack 4 --slots 1", input: script)
+      == printed(["markup stack 3 slots 0 calls 1", "order stack 4 slots 1 calls 2"])
+    expect run_command("run menu bill 3 5 1 8 10 7 --stack 6") == printed(["838 3"])
+  })
+}
+
+test "--stack fits recursion, and --slots judges the fitted code" with scenarios {
+  with_tool(() => {
+    expect run_command("needs - --stack 2", input: sum)
+      == printed(["sum stack 2 slots unbounded calls unbounded"])
+    expect run_command("run - sum 100 --stack {each(2, 3, Int.max_value())}", input: sum)
+      == printed(["5050"])
+    expect run_command("run - sum 100 --slots 0", input: sum) == printed(["5050"])
+    expect run_command("run - sum 100 --slots 0 --stack 1000", input: sum)
+      == refused(1, "<stdin>:1:1: `sum` needs unbounded slots, but --slots is 0")
+  })
+}
+
+test "a script may assign more values at once than the stack holds" with scenarios {
+  script = """
+    fn rotate(n) \{
+      let a, b, c = 1, 2, 3
+      while n > 0 \{
+        a, b, c = b, c, a + b
+        n = n - 1
+      }
+      return a * 100 + b * 10 + c
+    }
+    """
+  with_tool(() => {
+    expect run_command("run - rotate 4 --stack 2", input: script) == printed(["568"])
+  })
+}
+
+test "--stack refuses the first function that takes or returns more, before --slots"
+    with scenarios {
+  command = each("list menu", "needs menu", "run menu split 1000 3")
+  with_tool(() => {
+    expect run_command("{command} --stack 5 --slots 0")
+      == refused(1, "menu:30:1: `bill` takes 6 values, but --stack is 5")
+    expect run_command("{command} --stack 3")
+      == refused(1, "menu:18:1: `toppings` takes 4 values, but --stack is 3")
+  })
+}
+
+test "a refusal for the stack says which count is too high, and comes after any mistake"
+    with scenarios {
+  with_tool(() => {
+    expect run_command("list - --stack 2", input: "fn f(a) \{ return a, a, a }")
+      == refused(1, "<stdin>:1:1: `f` returns 3 values, but --stack is 2")
+    expect run_command("list - --stack 2", input: "fn f(a, b, c) \{ return a, b, c, 4 }")
+      == refused(1, "<stdin>:1:1: `f` takes 3 values and returns 4 values, but --stack is 2")
+    expect run_command(
+      "list - --stack 2",
+      input: "fn f(a, b, c) \{ return a }\nfn g() \{ return x }",
+    ) == refused(1, "<stdin>:2:17: `x` isn't declared here")
+  })
+}
+
 test "a mistake in a script exits with 1" with scenarios {
   with_tool(() => {
     expect run_command("list -", input: "fn f() \{\n  return tax\n}")
@@ -199,6 +264,7 @@ test "a wrong request exits with 2" with scenarios {
     expect run_command("run menu split 1") == refused(2, "`split` takes 2 numbers, not 1")
     expect run_command("run menu split 1 9223372036854775808").exit_code == 2
     expect run_command("list menu --reach 1").exit_code == 2
+    expect run_command("list menu --stack 1").exit_code == 2
     expect run_command("list menu --slots -1").exit_code == 2
   })
 }
