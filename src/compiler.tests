@@ -2,7 +2,9 @@ import random
 import ./code { Instruction }
 import ./flow { Position, Variable }
 import ./interpreter { Stopped }
+import ./limits { StackLimit }
 import ./machine
+import ./needs
 import ./random_scripts
 import ./syntax
 
@@ -190,8 +192,9 @@ fn positions_after(step: flow.Step, position: Position) -> List<Position> {
 }
 
 // The most values that the function has at once: its arguments, or else a step's operands or
-// results along with the variables that are waiting for a later step.
-fn most_at_once(function: flow.Function) -> Int {
+// results along with the variables that are waiting for a later step. `callees` may say that a call
+// to a function takes more than that.
+fn most_at_once(function: flow.Function, callees: [Int] = []) -> Int {
   variables = List.filled_by(function.variable_names.size, variable => Variable(variable))
   var most = function.parameter_count
   for block in 0..function.blocks.size {
@@ -203,6 +206,9 @@ fn most_at_once(function: flow.Function) -> Int {
       })
 
       most = max(most, waiting + max(step.operands.size, step.targets.size))
+      if step.action is :call(callee) and callees.get(callee) is some(taken) {
+        most = max(most, waiting + taken)
+      }
     }
   }
 
@@ -248,10 +254,15 @@ fn outcome_of_code(checked: Checked, arguments: [Int]) -> Outcome {
 }
 
 // Returns how many of the runs got as far as returning.
-fn expect_same_outcomes(seed: Int, reach: Reach, inputs: [List<Int>]) -> Int {
-  script = random_scripts.script(seed, inputs[0].size)
+fn expect_same_outcomes(
+  seed: Int,
+  reach: Reach,
+  inputs: [List<Int>],
+  limits: Limits = Limits {},
+) -> Int {
+  script = random_scripts.script(seed, inputs[0].size, limits.stack else Int.max_value())
   functions = parser.parse(script)
-  checked = compile(script, reach)
+  checked = compile(script, reach, limits)
   inputs.count(arguments => {
     expected = outcome_of_source(functions, arguments)
     expect outcome_of_code(checked, arguments) == expected
@@ -281,6 +292,97 @@ test "any arguments give the same numbers, or fail at the same operator" (
   arguments: [Int; 5],
 ) {
   _ = expect_same_outcomes(seed, reach, [copy arguments[..]])
+}
+
+type ShortStack = Int where 2 <= it <= 9
+
+test "fitted code gives the same numbers, or fails at the same operator" (
+  seed: Int,
+  reach: ShortReach,
+  stack: ShortStack,
+  arguments: [Int; 2],
+) {
+  set_time_limit(120s)
+  _ = expect_same_outcomes(seed, reach, [copy arguments[..], [3, -1], [0, 12]], Limits { stack })
+}
+
+// For each function that had to be fitted, its own slots, and how many of the values that it has at
+// once are too many for the stack.
+fn slots_and_excess(script: Str, reach: Reach, stack: StackLimit) -> List<(Int, Int)> {
+  unfitted = compile(script, reach).program.routines
+  fitted = compile(script, reach, Limits { stack })
+  groups = needs.call_groups(unfitted)
+  var found = List<(Int, Int)>()
+  for at, routine in fitted.program.routines {
+    callees = List.filled_by(unfitted.size, callee => {
+      :bounded(most) = fitted.needs[callee].stack else panic("it's been fitted")
+      if groups.any(group => group.has(at) and group.has(callee)) { stack } else { most }
+    })
+
+    if routine == unfitted[at] { continue }
+    excess = max(most_at_once(routine.source, callees) - stack, 0)
+    found.push((routine.lines[0].layout.slots.size, excess))
+  }
+
+  found
+}
+
+test "a fitted function uses no memory if all of its values fit and are within reach" {
+  set_time_limit(120s)
+  stack = each(4, 5, 6, 7)
+  var fitted = 0
+  for seed in 0..1000 {
+    script = if stack < 6 {
+      random_scripts.small_script(seed)
+    } else {
+      random_scripts.plain_script(seed)
+    }
+
+    for (slots, excess) in slots_and_excess(script, stack, stack) {
+      if excess > 0 { continue }
+      expect slots == 0
+      fitted += 1
+    }
+  }
+
+  expect fitted > 20
+}
+
+test "a fitted function has few more slots than the values that there's no room for" {
+  set_time_limit(120s)
+  (stack, reach) = (each(2, 3, 5, 8), each(4, Int.max_value()))
+  counts = List
+    .filled_by(20, seed => random_scripts.script(seed, 2, stack))
+    .flat_map(script => slots_and_excess(script, reach, stack))
+  expect counts.size > 20 and counts.all(((slots, excess)) => slots <= excess + 2)
+  expect counts.sum(((slots, _)) => slots) * 100 <= counts.sum(((_, excess)) => excess) * 115
+}
+
+test "code that already fits isn't changed, even if what it calls has to be" {
+  set_time_limit(120s)
+  stack = each(4, 5, 7)
+  var fit_already = 0, fit_later = 0
+  for seed in 0..300 {
+    script = random_scripts.calling_script(seed)
+    unfitted = compile(script, 3)
+    fitted = compile(script, 3, Limits { stack })
+    for at, routine in unfitted.program.routines {
+      var mixed = copy fitted.program.routines
+      mixed[at] = routine
+      if unfitted.needs[at].stack.is_within(stack) {
+        expect fitted.needs[at] == unfitted.needs[at]
+        fit_already += 1
+      } else if needs.measure(mixed)[at].stack.is_within(stack) {
+        fit_later += 1
+      } else {
+        continue
+      }
+
+      expect fitted.program.routines[at] == routine
+    }
+  }
+
+  expect fit_already > 100 and fit_later > 20
 }
 
 const menu: [u8] = embed "../examples/menu.price"

@@ -1,6 +1,7 @@
 import ./check { Checked }
 import ./compiler
 import ./interpreter
+import ./limits { Limits }
 import ./machine
 import ./operators { Binary }
 import ./random_scripts
@@ -43,6 +44,33 @@ test "a random script's listing runs as its source does, and it and the trace sh
   }
 
   expect compared > 45
+}
+
+test "a fitted listing runs as its source does on a terminal with no more stack than it was given" {
+  set_time_limit(120s)
+  (reach, stack) = each((4, 2), (2, 3), (4, 4), (3, 6))
+  var compared = 0
+  for seed in 0..40 {
+    arguments: List<Int> = [seed, -2]
+    script = random_scripts.script(seed, arguments.size, max_width: stack)
+    checked = compiler.compile(script, reach, Limits { stack })
+    listing = listing_of(checked.program, script)
+    expected = terminal.run(
+      script,
+      listing,
+      reach,
+      "f2",
+      arguments,
+      stack,
+    ) catch interpreter.Stopped(_) {
+      continue
+    }
+
+    expect trace_of(checked, script, "f2", arguments) == expected
+    compared += 1
+  }
+
+  expect compared > 30
 }
 
 // What the script must say, in one of these ways, on the line that's listed beside an instruction.

@@ -1,6 +1,7 @@
 import scan { LineIndex }
 import ./check { Checked }
 import ./compiler
+import ./limits { Limits }
 import ./listing
 import ./random_scripts
 import ./tally
@@ -57,5 +58,15 @@ test "the figures are what a random script's listing adds up to" {
   for seed in 0..300 {
     script = random_scripts.calling_script(seed)
     expect_tallied(compiler.compile(script, reach), script)
+  }
+}
+
+test "the figures are what a fitted script's listing adds up to" {
+  set_time_limit(120s)
+  stack = each(4, 6)
+  scripts = List.filled_by(100, seed => random_scripts.calling_script(seed))
+    + List.filled_by(20, seed => random_scripts.script(seed, 2, max_width: stack))
+  for script in scripts {
+    expect_tallied(compiler.compile(script, 4, Limits { stack }), script)
   }
 }

@@ -15,12 +15,13 @@ type Writer {
   names_in_scope: Int = 0,     // a name is free again once its block has ended
   result_count: Int = 0,
   has_depth: Bool = false,
+  max_width: Int = Int.max_value(),  // how many values a function may take or return
 }
 
 // The function to call is `f2`, which has this many parameters. It may call `f0` and `f1`, and the
 // three are written in any order.
-pub fn script(seed: Int, parameter_count: Int) -> Text {
-  var writer = Writer { rng: random.new(seed) }
+pub fn script(seed: Int, parameter_count: Int, max_width: Int = Int.max_value()) -> Text {
+  var writer = Writer { rng: random.new(seed), max_width }
   recurses = writer.rng.chance(0.4)
   helpers: List<Callee> = [
     writer.callee("f0", writer.rng.below(7), recurses),
@@ -89,11 +90,12 @@ pub fn calling_script(seed: Int) -> Text {
   text
 }
 
-fn Writer.callee(edit self, name: Str, parameter_count: Int, recurses: Bool) -> Callee {
+fn Writer.callee(edit self, name: Str, wanted_count: Int, recurses: Bool) -> Callee {
+  parameter_count = min(wanted_count, if recurses { @max_width - 1 } else { @max_width })
   Callee {
     name,
     parameter_count,
-    result_count: if @rng.chance(0.5) { 1 } else { @rng.between(2, 6) },
+    result_count: if @rng.chance(0.5) { 1 } else { min(@rng.between(2, 6), @max_width) },
     depth_at: if recurses { @rng.between(0, parameter_count) } else { none },
   }
 }

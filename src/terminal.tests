@@ -15,16 +15,25 @@ type Terminal {
   stack: List<Int>,
   to_see: List<Variables>,  // what the interpreter saw, with the next one last
   trace: List<Text> = [],
+  max_height: Int,
   unshown: Row? = none,  // it has run, but its stack isn't in the trace yet
 }
 
 // Calls a function in both the script and its listing, and expects the same of both throughout.
 // Returns the rows that its trace should have. Fails if the script stops at an error.
-pub fn run(script: Str, listing: Str, reach: Int, function: Str, arguments: [Int]) -> List<Text> {
+pub fn run(
+  script: Str,
+  listing: Str,
+  reach: Int,
+  function: Str,
+  arguments: [Int],
+  max_height: Int = Int.max_value(),
+) -> List<Text> {
   source = interpreter.run(parser.parse(script), function, arguments)
   var terminal = Terminal {
     rows: rows_of(listing),
     reach,
+    max_height,
     stack: arguments,
     to_see: source.seen.reversed(),
   }
@@ -92,13 +101,13 @@ fn Terminal.call(edit self, function: Str, is_outermost: Bool = false) -> Int {
 // Traces the row that ran last, with the names at the row that it has led to.
 fn Terminal.show(edit self, call: Call, now: Row) {
   ran = @unshown.take() else return
-  stack = List.filled_by(now.stack.size, at => {
-    name = now.stack[at]
-    if name.to_int() is none { "{name}={@stack[call.base + at]}" } else { name }
-  })
-
-  slots = now.slots.map((slot, name) => " {slot}:{name}={call.number_of(name)}")
+  stack = List.filled_by(now.stack.size, at => numbered(now.stack[at], @stack[call.base + at]))
+  slots = now.slots.map((slot, name) => " {slot}:{numbered(name, call.number_of(name))}")
   @trace.push("{ran.line} {ran.words.join(" ")} [{stack.join(" ")}]{slots.join("")}")
+}
+
+fn numbered(name: Str, number: Int) -> Text {
+  if name.to_int() is none { "{name}={number}" } else { name }
 }
 
 // Returns the label to jump to, if any.
@@ -180,7 +189,7 @@ fn Terminal.name_results(self, edit call: Call, row: Row, count: Int) {
 
 // The stack is as high as it's listed, and each name, there or in a slot, is beside its number.
 fn Terminal.expect_listed(self, call: Call, row: Row) {
-  expect @stack.size == call.base + row.stack.size
+  expect @stack.size == call.base + row.stack.size and @stack.size <= @max_height
   for at, name in row.stack {
     expect name == "_" or @stack[call.base + at] == call.number_of(name)
   }
