@@ -89,7 +89,15 @@ fn Assembler.write_block(edit self, block: Size, exit: Exit) {
     for planned_move in planned.moves {
       move = @slots.move(planned_move)
       layout = layout.after(move)
-      @write(:move(move), layout, position, step.offset)
+
+      // An assignment's target may have been given the slot that its value is already in.
+      if planned.is_piecemeal
+          and move is :store(slot)
+          and @lines.last()?.instruction == :move(:load(slot)) {
+        _ = @lines.pop()
+      } else {
+        @write(:move(move), layout, position, step.offset)
+      }
     }
 
     instruction = instruction_for(step, planned, exit) else continue

@@ -358,6 +358,15 @@ test "a fitted function has few more slots than the values that there's no room 
   expect counts.sum(((slots, _)) => slots) * 100 <= counts.sum(((_, excess)) => excess) * 115
 }
 
+test "an assignment leaves its values in the slots that they're in" {
+  script = "fn f(x) \{ let a, b, c, d = x + 1, x + 2, x + 3, x + 4  return a - b - c - d - x }"
+  checked = compile(script, 4, Limits { stack: 2 })
+  code = checked.program.routines[0].lines.map(line => line.instruction)
+  expect checked.needs[0].slots == :bounded(5)
+  expect code.count(instruction => instruction is :move(:store(_))) == 6
+  expect machine.run(checked, 0, [10], 1, (_, _, _) => {}) == [-38]
+}
+
 test "code that already fits isn't changed, even if what it calls has to be" {
   set_time_limit(120s)
   stack = each(4, 5, 7)
