@@ -2,15 +2,18 @@
 // is judged from the line above it and the code that it jumps to.
 import ./code { Cell, Layout, Line, Move, Program, Routine }
 import ./flow { Operand, Position, Step, Variable }
-import ./needs { Needs }
+import ./needs { Needs, Resource }
 
 // Only a program that has passed the check can be listed or run. `needs` has an entry for each of
 // its routines.
 pub type Checked { pub readonly program: Program, pub readonly needs: List<Needs> }
   claim is_right(@program)
+  claim are_enough(@program.routines, @needs)
 
 pub fn Checked.of(take program: Program) -> Checked? {
-  if is_right(program) { Checked { needs: needs.measure(program.routines), program } } else { none }
+  if not is_right(program) { return none }
+  figures = needs.measure(program.routines)
+  if are_enough(program.routines, figures) { Checked { program, needs: figures } } else { none }
 }
 
 // What the check is for, in the spec's own terms. This covers every line, whether or not it runs.
@@ -229,4 +232,34 @@ pub fn origin(cell: Cell, step: Step) -> Cell {
   :value(:variable(variable)) = cell else return cell
   index = step.targets.find(variable) else return cell
   :value(step.operands[index])
+}
+
+// Whether each routine's figures allow for every line of it, given the figures of what it calls.
+pub fn are_enough(routines: [Routine], figures: [Needs]) -> Bool {
+  claim never panics
+  claim terminates
+
+  figures.size == routines.size and every at in 0..routines.size {
+    routines[at].lines.all(line => {
+      allows_for(routines, figures, at, line, :stack)
+        and allows_for(routines, figures, at, line, :slots)
+        and allows_for(routines, figures, at, line, :calls)
+    })
+  }
+}
+
+pub fn allows_for(
+  routines: [Routine],
+  figures: [Needs],
+  routine: Size,
+  line: Line,
+  resource: Resource,
+) -> Bool {
+  require routine < routines.size and figures.size == routines.size
+
+  :bounded(most) = figures[routine].of(resource) else return true
+  if resource.held(line.layout) > most { return false }
+  :call(callee) = line.instruction else return true
+  callee < routines.size
+    and figures[callee].of(resource).is_within(most - resource.kept(line.layout, routines[callee]))
 }

@@ -81,3 +81,12 @@ test "an assignment may rename a value in memory, but not leave an old one under
   expect not renames_slots("b7c", each("bbc", "bac", "aba", "ab"))
   expect not renames_slots("a", "a")
 }
+
+test "figures are refused if they're too low, or give a bound to what recursion raises" {
+  routines = samples.countdown().routines
+  right = Needs { stack: :bounded(2), slots: :bounded(0), calls: :unbounded }
+  expect are_enough(routines, [right])
+  expect not are_enough(routines, [Needs { ..right, stack: :bounded(1) }])
+  expect not are_enough(routines, [Needs { ..right, calls: :bounded(1000) }])
+  expect not are_enough(routines, [])
+}

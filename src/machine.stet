@@ -5,6 +5,7 @@ import ./check { Checked }
 import ./code { Cell, Instruction, Layout, Line, Move, Program, Reach, Routine }
 import ./flow { Operand, Position, Step }
 import ./meaning { Call, Caller, Calls, State, Steps, Values }
+import ./needs { Needs, Resource }
 import ./operators { ArithmeticError, Binary, Unary }
 
 pub type Reason = arithmetic(ArithmeticError) | too_many_calls
@@ -53,6 +54,10 @@ pub fn run(
     // The heart of the proof: between any two lines, each recorded name has the source's number.
     invariant is_in_step(routines, machine.frame, machine.callers, source)
     invariant steps.count >= 0 and meaning.after(routines, start, steps.count) == :going(source)
+    invariant first_routine(machine.callers, machine.frame.routine) == routine
+
+    proof checked_code_keeps_to_its_needs(checked, machine.frame, machine.callers, source)
+    keeps_to(proof_only(checked.needs[routine]), machine)
 
     running = program.routines[machine.frame.routine]
     line = running.lines[machine.frame.at + 1]
@@ -68,6 +73,27 @@ pub fn run(
     if is_over { return machine.frame.stack }
     spec source = if outcome is :going(calls) { calls } else { source }
   }
+}
+
+// Between any two lines of a run, its calls together hold no more than the first one's figures.
+fn keeps_to(figures: ProofOnly<Needs>, machine: Machine) {
+  proved require every resource: Resource {
+    if figures.of(resource) is :bounded(most) {
+      share(machine.frame, resource) + total_share(machine.callers, resource) <= most
+    }
+  }
+}
+
+spec fn share(frame: Frame, resource: Resource) -> Int {
+  match resource {
+    :stack => frame.stack.size
+    :slots => frame.slots.size
+    :calls => 1
+  }
+}
+
+spec fn total_share(frames: [Frame], resource: Resource) -> Int {
+  frames.sum(frame => share(frame, resource))
 }
 
 fn Frame.new(program: Program, routine: Size, take arguments: List<Int>) -> Frame {
@@ -94,6 +120,8 @@ fn Machine.step(edit self, program: Program, max_calls: Int, source: ProofOnly<C
   claim if succeeds and not result {
     outcome is :going(calls) and is_in_step(program.routines, @frame, @callers, calls)
   }
+
+  claim first_routine(@callers, @frame.routine) == first_routine(old @callers, (old @frame).routine)
 
   // While the source has a step to do, the code can't put it off forever. So it ends if the source
   // does.

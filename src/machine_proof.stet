@@ -58,6 +58,7 @@ spec fn mirrors(routines: [Routine], frame: Frame, call: Call) -> Bool {
 spec fn waits_for(routines: [Routine], frame: Frame, caller: Caller, callee: Size) -> Bool {
   opaque
   is_at(routines, frame.routine, frame.at, caller.call)
+    and routines[frame.routine].lines[frame.at].instruction == :call(callee)
     and callee < routines.size
     and routines[callee].source.result_count == caller.targets.size
     and awaits(routines[frame.routine].lines[frame.at].layout, caller, frame.stack, frame.slots)
@@ -351,5 +352,72 @@ proof fn return_is_sound(program: Program, frame: Frame, frames: [Frame], source
         calls.running,
       )
       and all_wait(routines, frames[..last], calls.callers, frames[last].routine)
+  }
+}
+
+// Why a run holds no more than its figures
+
+// The routine that the run began with.
+spec fn first_routine(frames: [Frame], running: Size) -> Size {
+  if frames.size == 0 { running } else { frames[0].routine }
+}
+
+// Each call's figure fits in what its callers have left of the first one's.
+proof fn callers_leave_room(
+  checked: Checked,
+  frames: [Frame],
+  callers: [Caller],
+  callee: Size,
+  resource: Resource,
+) {
+  spec routines = checked.program.routines
+
+  require callee < routines.size, all_wait(routines, frames, callers, callee)
+
+  claim first_routine(frames, callee) < routines.size
+  claim if checked.needs[first_routine(frames, callee)].of(resource) is :bounded(most) {
+    checked.needs[callee].of(resource) is :bounded(left)
+      and left + total_share(frames, resource) <= most
+  }
+
+  if frames.size == 0 { return }
+  last = frames.size - 1
+  frame = frames[last]
+  callers_leave_room(checked, frames[..last], callers[..last], frame.routine, resource)
+  prove check.allows_for(
+    routines,
+    checked.needs,
+    frame.routine,
+    last_line(routines, frame),
+    resource,
+  )
+  prove total_share(frames, resource)
+    == total_share(frames[..last], resource) + share(frame, resource)
+}
+
+proof fn checked_code_keeps_to_its_needs(
+  checked: Checked,
+  frame: Frame,
+  frames: [Frame],
+  source: Calls,
+) {
+  spec routines = checked.program.routines
+
+  require is_in_step(routines, frame, frames, source)
+  require first_routine(frames, frame.routine) < routines.size
+
+  claim every resource: Resource {
+    if checked.needs[first_routine(frames, frame.routine)].of(resource) is :bounded(most) {
+      share(frame, resource) + total_share(frames, resource) <= most
+    }
+  } by {
+    callers_leave_room(checked, frames, source.callers, frame.routine, resource)
+    prove check.allows_for(
+      routines,
+      checked.needs,
+      frame.routine,
+      last_line(routines, frame),
+      resource,
+    )
   }
 }
