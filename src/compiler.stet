@@ -11,6 +11,7 @@ import ./search
 
 pub fn compile(script: Str, reach: Reach, limits: Limits = Limits {}) -> Checked {
   claim if succeeds { result.program.reach == reach }
+  claim if succeeds { keeps_within(result, limits.stack, limits.slots) }
 
   // The code was checked against this script's steps, with none left out or changed on the way.
   claim if succeeds and parser.parse(script) returns tree and lower.lower(tree) returns functions {
@@ -36,4 +37,12 @@ pub fn compile(script: Str, reach: Reach, limits: Limits = Limits {}) -> Checked
 
   limits.refuse_too_many_slots(parsed, checked.needs)
   checked
+}
+
+// Whether every function's figures are within the limits that were given.
+pub spec fn keeps_within(checked: Checked, stack: Int?, slots: Int?) -> Bool {
+  every needs in checked.needs {
+    (if stack is some(limit) { needs.stack is :bounded(most) and most <= limit })
+      and if slots is some(limit) { needs.slots is :bounded(most) and most <= limit }
+  }
 }

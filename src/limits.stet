@@ -11,6 +11,11 @@ pub data Limits { stack: StackLimit? = none, slots: SlotLimit? = none }
 
 // A function's arguments are all on the stack at once, and so are its results.
 pub fn Limits.refuse_too_wide(self, functions: [Function]) {
+  claim fails
+    == (@stack is some(most) and any function in functions {
+      function.parameters.size > most or function.result_count > most
+    })
+
   limit = @stack else return
   for function in functions {
     var reasons = List<Text>()
@@ -24,6 +29,11 @@ pub fn Limits.refuse_too_wide(self, functions: [Function]) {
 
 // `needs` has an entry for each function.
 pub fn Limits.refuse_too_many_slots(self, functions: [Function], needs: [Needs]) {
+  claim fails
+    == (@slots is some(most) and any needed in needs {
+      needed.slots is :unbounded or needed.slots is :bounded(count) and count > most
+    })
+
   limit = @slots else return
   at = needs.find_where(needed => not needed.slots.is_within(limit)) else return
   figure = needs[at].slots

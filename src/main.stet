@@ -60,6 +60,30 @@ claim before machine.run(checked, _, _, _, _) {
     }
 }
 
+// What `needs` prints is about such code too.
+claim before listing.needs_rows(checked) {
+  (any Script.read(_) returned script { compiler.compile(script.text, _, _) returned checked })
+    and any cli.read<Options>(_, _, _, _, _) returned options {
+      checked.program.reach == options.reach
+        and compiler.keeps_within(checked, options.stack, options.slots)
+    }
+}
+
+// Code is only listed or run if the whole script keeps within the command line's limits.
+claim before listing.list(program, _, _) {
+  any compiler.compile(_, _, _) returned checked {
+    checked.program == program and any cli.read<Options>(_, _, _, _, _) returned options {
+      compiler.keeps_within(checked, options.stack, options.slots)
+    }
+  }
+}
+
+claim before machine.run(checked, _, _, _, _) {
+  any cli.read<Options>(_, _, _, _, _) returned options {
+    compiler.keeps_within(checked, options.stack, options.slots)
+  }
+}
+
 // What's run is the function that the command line names, on its numbers.
 claim before machine.run(checked, routine, numbers, max_calls, _) {
   any cli.read<Options>(_, _, _, _, _) returned options {
