@@ -9,12 +9,24 @@ repeat() {
   }'
 }
 
-# Reads a script, and checks that it can be listed and that its function f turns 1 into the result.
+# Reads a script, and checks that it can be listed and that its function f turns 1 into the result,
+# even on the smallest stack.
 expect_result() {
   cat > script
   "$PROGRAM" list script > /dev/null
-  result=$("$PROGRAM" run script f 1)
-  [ "$result" = "$1" ] || { echo "expected $1, but got $result"; exit 1; }
+  expect_same "$1" "$("$PROGRAM" run script f 1)"
+  expect_same "$1" "$("$PROGRAM" run script f 1 --stack 2)"
+}
+
+expect_same() {
+  [ "$2" = "$1" ] || { echo "expected $1, but got $2"; exit 1; }
+}
+
+# Checks the last function's figures, with the options that follow them.
+expect_needs() {
+  expected=$1
+  shift
+  expect_same "$expected" "$("$PROGRAM" needs script "$@" | tail -n 1)"
 }
 
 { echo 'fn f(a) { return a'; repeat 100000 '+ a'; echo '}'; } | expect_result 100001
@@ -36,3 +48,24 @@ expect_result() {
   expect_result 7
 
 { echo 'fn f(a) { return g5000(a) }'; repeat 5000 'fn g@(a) { return @ - a * a }'; } | expect_result 4999
+
+# A thousand values are assigned at once, and then passed round.
+{
+  echo 'fn f(a) { let first'; repeat 1000 ', v@'; echo '= 0'; repeat 1000 ', a * @'
+  echo 'first'; repeat 1000 ', v@'; echo '='; repeat 1000 'v@,'; echo 'first'
+  echo 'return first * 1000000'; repeat 1000 '+ v@'; echo '}'
+} | expect_result 1500499
+
+# Each of 5,000 functions calls the one before it twice, so there are far too many paths to follow.
+chain() {
+  awk 'BEGIN { for (n = 1; n <= 5000; n++) print "fn g" n "(a) { return g" n - 1 "(a) + g" n - 1 "(a) }" }'
+}
+
+{ echo 'fn g0(a) { return a }'; chain; } > script
+expect_needs 'g5000 stack 5001 slots 0 calls 5001'
+expect_needs 'g5000 stack 2 slots 9998 calls 5001' --stack 2
+
+# Now they can all lead to one another.
+{ echo 'fn g0(a) { return g5000(a) }'; chain; } > script
+expect_needs 'g5000 stack unbounded slots 0 calls unbounded'
+expect_needs 'g5000 stack 2 slots unbounded calls unbounded' --stack 2
