@@ -54,6 +54,8 @@ pub fn run(
     // The heart of the proof: between any two lines, each recorded name has the source's number.
     invariant is_in_step(routines, machine.frame, machine.callers, source)
     invariant steps.count >= 0 and meaning.after(routines, start, steps.count) == :going(source)
+
+    // So it's this routine's figures that all the calls in progress share.
     invariant first_routine(machine.callers, machine.frame.routine) == routine
 
     proof checked_code_keeps_to_its_needs(checked, machine.frame, machine.callers, source)

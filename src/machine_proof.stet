@@ -384,15 +384,6 @@ proof fn callers_leave_room(
   last = frames.size - 1
   frame = frames[last]
   callers_leave_room(checked, frames[..last], callers[..last], frame.routine, resource)
-  prove check.allows_for(
-    routines,
-    checked.needs,
-    frame.routine,
-    last_line(routines, frame),
-    resource,
-  )
-  prove total_share(frames, resource)
-    == total_share(frames[..last], resource) + share(frame, resource)
 }
 
 proof fn checked_code_keeps_to_its_needs(
@@ -412,12 +403,5 @@ proof fn checked_code_keeps_to_its_needs(
     }
   } by {
     callers_leave_room(checked, frames, source.callers, frame.routine, resource)
-    prove check.allows_for(
-      routines,
-      checked.needs,
-      frame.routine,
-      last_line(routines, frame),
-      resource,
-    )
   }
 }
