@@ -53,7 +53,8 @@ None. The owner has settled the earlier ones as the program answered them.
 - In choosing between plans, one that uses no memory beats any that does. After that, a load or a
   store counts as three other moves, and a move in a loop as eight outside it. The search has a
   fixed budget, so the same script always gets the same code, and a very large function gets less
-  tuning. A function that needs memory is searched up to nine times, so it's slower to compile.
+  tuning. A function that needs memory is searched up to nine times, so it's slower to compile, and
+  one that has to be fitted up to nine times more.
 - Functions are fitted from the called to their callers. One that's only too high because of what it
   calls keeps its code if that fits once they're fitted. A fitted function may take the whole stack,
   whatever its callers then have to store.
