@@ -1,7 +1,11 @@
 # Notes
 
 ## Open questions
-None. The owner has settled the earlier ones as the program answered them.
+- Should multiplying by 0 also switch off an error? "Anything times 0 is the number 0" clashes with
+  rule 1 in `a / b * 0`, `(a + b) * 0` and `f(a) * 0`. For now rule 1 wins: there's no `mul`, and the
+  product counts as the number 0, but what could stop the run is still worked out, and then dropped.
+- Should `1 / 0`, or numbers whose answer doesn't fit, be a mistake in the script? For now the
+  operator stays in the code, and stops only a run that gets to it, as rule 1 says.
 
 ## Rules that must always hold
 1. The stack code gives me the same numbers as my source. If the source would overflow or divide by
@@ -26,6 +30,10 @@ None. The owner has settled the earlier ones as the program answered them.
 9. A script is refused if a function takes or returns more values than `--stack` allows, or if its
    `slots` figure, after any fitting, is unbounded or over `--slots`. That goes for the whole script,
    whichever function is run.
+10. No listing spends an instruction on an operator that shortening takes away, except as rule 1
+    needs. README.md says what's shortened. The figures, the limits and rule 6 go by the shorter code.
+11. A script with nothing to shorten has exactly the listing, trace and figures that it would have
+    without shortening.
 
 ## Other rules
 - A call may pass or return more values than the machine can reach. They stay on the stack, and a
@@ -34,11 +42,18 @@ None. The owner has settled the earlier ones as the program answered them.
   it's sure to find one. Otherwise a function may use memory even though some cleverer order would
   do without.
 - Only LF or CR LF ends a line. So a comment runs on past a carriage return by itself.
-- Operators and calls run in the order that they're written, even if their value isn't used. Only
-  the order of the operands on the stack is the compiler's to pick.
+- Operators and calls that aren't shortened away run in the order that they're written, even if
+  their value isn't used. Only the order of the operands on the stack is the compiler's to pick.
+- In something that's multiplied by 0, these count as able to stop the run, whatever their operands
+  could really be: a call, `+`, `-` and `*`, a `/` or `%` by anything but a number other than 0, and
+  a `/` by -1. They stay, with their operands. If one is in a later part of an `and` or `or`, so does
+  that `and` or `or`, up to the end of that part. The rest goes, so `(a / 100 < b) * 0` is one `push`.
+- `and` and `or` group from the left, so `2 and 3 and a` is shortened to `1 and a`. `a and 2 and 3`
+  and `0 and a` aren't shortened.
 - A variable can't be declared while another of the same name is in scope.
 - A statement that follows `return`, `break` or `continue`, or a loop that never ends, is an error.
-  Only a `while` on a plain number other than 0 counts as never ending by itself.
+  Only a `while` on a plain number other than 0, as it's written, counts as never ending by itself.
+  So `while 1 + 1` pushes 2 and tests it.
 - A function has at least one result. A call that has several can only be the whole right side of a
   `let` or an assignment.
 - Comparisons don't chain, so `a < b < c` is an error.
