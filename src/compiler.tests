@@ -82,12 +82,18 @@ fn uses_memory(code: [Instruction]) -> Bool {
   code.any(instruction => instruction is :move(:store(_) | :load(_)))
 }
 
+// An operator on numbers is only left for the planner if it has no answer, so some tests overflow.
+const highest = Int.max_value()
+
 test "nothing is stored if another order keeps it within reach" {
-  expect not uses_memory(instructions("fn f(a, b) \{ return a + 2 * 5, b / 100 }", reach: 2))
+  script = "fn f(a, b) \{ return a + 2 * {each(5, highest)}, b / 100 }"
+  expect not uses_memory(instructions(script, reach: 2))
 }
 
 test "nothing is stored just to save swaps" {
-  script = "fn f(a, b) \{ while a \{ let c = a - (4 - b) }  return 8 - b - (6 + 6), b }"
+  number = each(6, highest)
+  script =
+    "fn f(a, b) \{ while a \{ let c = a - (4 - b) }  return 8 - b - ({number} + {number}), b }"
   expect not uses_memory(instructions(script, reach: 2))
 }
 
@@ -120,7 +126,7 @@ test "nothing is stored if the code for a shorter reach does without" {
 }
 
 test "nothing is stored if the code for a longer reach is shallow enough" {
-  script = "fn f(a, b, c, d, e) \{ return 1, c, b, 0 and a, not 5 }"
+  script = "fn f(a, b, c, d, e) \{ return 1, c, b, 0 and a, -{Int.min_value()} }"
   expect deepest_move(instructions(script, reach: 5)) == 4
   expect not uses_memory(instructions(script, reach: each(5, 4)))
 }

@@ -1,7 +1,7 @@
 // What a script means, worked out straight from its syntax tree. It shares nothing with the stages
 // after the parser, not even their arithmetic.
 import ./operators { Binary }
-import ./syntax { Expression, Function, Name, Statement }
+import ./syntax { Condition, Expression, Function, Link, Name, Statement }
 
 // Where a run stopped, and why.
 pub data Stopped { offset: Size, is_overflow: Bool }
@@ -9,7 +9,8 @@ pub data Stopped { offset: Size, is_overflow: Bool }
 pub type Variables = Map<Text, Int>
 type Ending = normal | broke | continued | returned(List<Int>)
 
-// `seen` has the running call's variables just before each binary operator, call and return.
+// `seen` has the running call's variables just before each call and return, and each binary
+// operator that the terminal has to do. The interpreter itself does them all.
 pub data Run { results: List<Int>, seen: List<Variables> }
 
 type Interpreter { script: [Function], seen: List<Variables> = [] }
@@ -96,17 +97,47 @@ fn Interpreter.value(edit self, expression: Expression, variables: Variables) ->
     :unary(:negate, offset, inner) => operate(:subtract, 0, @value(inner, variables), offset)
     :unary(:is_zero, _, inner) => bit(@value(inner, variables) == 0)
     :chain(first, links) => {
-      var total = @value(first, variables)
-      for link in links {
-        total = operate(link.operator, total, @value(link.operand, variables), link.offset)
-        @seen.push(variables)
-      }
-
-      total
+      (left, link) = split(first, links)
+      numbers = (@value(left, variables), @value(link.operand, variables))
+      if not is_taken_away(left, link) { @seen.push(variables) }
+      operate(link.operator, numbers.0, numbers.1, link.offset)
     }
     :all_of(parts) => bit(parts.all(part => @value(part.expression, variables) != 0))
     :any_of(parts) => bit(parts.any(part => @value(part.expression, variables) != 0))
   }
+}
+
+// Returns a chain's last operator, and all that's on its left.
+fn split(first: Expression, links: [Link]) -> (Expression, Link) {
+  last = links.size - 1
+  (if last == 0 { first } else { :chain(first, links[..last]) }, links[last])
+}
+
+// The number that an expression counts as, by README.md's rules on shortening.
+fn known(expression: Expression) -> Int? {
+  match expression {
+    :number(number) => number
+    :variable(_) | :call(_, _) => none
+    :unary(:negate, _, inner) => answer(:subtract, 0, try known(inner))
+    :unary(:is_zero, _, inner) => bit((try known(inner)) == 0)
+    :chain(first, links) => {
+      (left, link) = split(first, links)
+      answer(link.operator, try known(left), try known(link.operand))
+    }
+    :all_of(parts) => bit(not (try known_parts(parts)).has(0))
+    :any_of(parts) => bit((try known_parts(parts)).any(number => number != 0))
+  }
+}
+
+fn known_parts(parts: [Condition]) -> List<Int>? {
+  numbers = parts.filter_map(part => known(part.expression))
+  if numbers.size == parts.size { numbers } else { none }
+}
+
+fn is_taken_away(left: Expression, link: Link) -> Bool { known(:chain(left, [link])) is not none }
+
+fn answer(operator: Binary, left: Int, right: Int) -> Int? {
+  operate(operator, left, right, 0) catch _ { return none }
 }
 
 fn bit(holds: Bool) -> Int {

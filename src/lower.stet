@@ -1,6 +1,7 @@
 // Turns a syntax tree into blocks of steps, and reports the mistakes that the parser can't see.
 // Operators and calls stay in the order that they were written in, so the same one fails first.
 import ./flow { Action, Block, Operand, Role, Step, Variable }
+import ./shorten
 import ./syntax { Condition, Expression, Guarded, Name, ScriptError, Statement }
 
 // An intermediate value is named after its expression, unless that's longer than this.
@@ -173,7 +174,7 @@ fn Builder.statement(edit self, statement: Statement) {
       @loops[innermost].breaks.append(exits)
     }
     :restart_loop => _ = @end(:jump(@loops[@innermost_loop("continue", offset)].test), [], offset)
-    :finish(values) => _ = @end(:finish, @operands(values), offset)
+    :finish(values) => _ = @end(:finish, @operands(shorten.all(values)), offset)
   }
 }
 
@@ -187,7 +188,7 @@ fn Builder.innermost_loop(self, keyword: Str, offset: Size) -> Size {
 
 fn Builder.assign(edit self, targets: [Variable], values: [Expression], offset: Size) {
   if values is [:call(name, arguments)] {
-    step = @call(name, arguments, targets.size)
+    step = @call(name, shorten.all(arguments), targets.size)
     return @add(Step { ..step, targets })
   }
 
@@ -196,11 +197,8 @@ fn Builder.assign(edit self, targets: [Variable], values: [Expression], offset: 
     fail ScriptError { offset, message }
   }
 
-  operands = if targets is [target] {
-    [@operand(values[0], into: target)]
-  } else {
-    @operands(values)
-  }
+  short = shorten.all(values)
+  operands = if targets is [target] { [@operand(short[0], into: target)] } else { @operands(short) }
 
   if operands != targets.map(target => Operand.variable(target)) {
     @add(Step { action: :assign, operands, targets, offset })
@@ -229,7 +227,7 @@ fn Builder.repeat(edit self, guarded: Guarded, offset: Size) {
   @loops.push(Loop { test })
   @begin(:loop_test, entrance)
 
-  // `while 1` isn't tested, so nothing has to follow it.
+  // `while 1` isn't tested, so nothing has to follow it. That goes by what was written.
   var exits = List<Exit>()
   if not (guarded.condition.expression is :number(number) and number != 0) {
     outcomes = @test(guarded.condition)
@@ -245,9 +243,9 @@ fn Builder.repeat(edit self, guarded: Guarded, offset: Size) {
 
 // Expressions
 
-// Ends the open block with branches on the condition.
+// Ends the open block with branches on a statement's condition.
 fn Builder.test(edit self, condition: Condition) -> Outcomes {
-  @branch_on(condition.expression, condition.offset)
+  @branch_on(shorten.shortened(condition.expression), condition.offset)
 }
 
 fn Builder.branch_on(edit self, expression: Expression, offset: Size) -> Outcomes {
@@ -273,7 +271,7 @@ fn Builder.test_until_no(
   var all = Outcomes {}
   for part in parts {
     @begin(:next_test, all.yes)
-    outcomes = adjust(@test(part))
+    outcomes = adjust(@branch_on(part.expression, part.offset))
     all.yes = outcomes.yes
     all.no.append(outcomes.no)
   }

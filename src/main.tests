@@ -280,3 +280,122 @@ test "a run that stops exits with 3, and says where" with scenarios {
       == refused(3, "<stdin>:1:17: calls are nested more than 50 deep (see --max-calls)")
   })
 }
+
+test "an operator on numbers is listed as its answer, in names too" with scenarios {
+  script = """
+    fn seconds(days) \{
+      return days * (60 * 60 * 24)
+    }
+    """
+  with_tool(() => {
+    expect run_command("list -", input: script) == printed([
+      "   1  seconds:               [days]",
+      "   2    push 86400           [days 86400]",
+      "   2    mul                  [(days*86400)]",
+      "   2    ret                  [(days*86400)]",
+      "      ; 3 instructions, with 0 copies, 0 swaps, 0 stores, 0 loads",
+    ])
+  })
+}
+
+test "every kind of operator is worked out when compiling" with scenarios {
+  script = """
+    fn a() \{ return -7 / 2 * 10 + -7 % 2 }
+    fn b() \{ return -(3 - 5) }
+    fn c() \{ return not 2 > 3 }
+    fn d() \{ return (2 and 0) + (0 or 7) * 5 }
+    """
+  with_tool(() => {
+    expect run_command("list -", input: script) == printed([
+      "   1  a:                     []",
+      "   1    push -31             [-31]",
+      "   1    ret                  [-31]",
+      "      ; 2 instructions, with 0 copies, 0 swaps, 0 stores, 0 loads",
+      "",
+      "   2  b:                     []",
+      "   2    push 2               [2]",
+      "   2    ret                  [2]",
+      "      ; 2 instructions, with 0 copies, 0 swaps, 0 stores, 0 loads",
+      "",
+      "   3  c:                     []",
+      "   3    push 1               [1]",
+      "   3    ret                  [1]",
+      "      ; 2 instructions, with 0 copies, 0 swaps, 0 stores, 0 loads",
+      "",
+      "   4  d:                     []",
+      "   4    push 5               [5]",
+      "   4    ret                  [5]",
+      "      ; 2 instructions, with 0 copies, 0 swaps, 0 stores, 0 loads",
+    ])
+  })
+}
+
+test "shortening doesn't regroup operators" with scenarios {
+  script = """
+    fn first(hours) \{ return 60 * 60 * hours }
+    fn last(hours) \{ return hours * 60 * 60 }
+    fn refund(paid) \{ return 0 - paid }
+    """
+  with_tool(() => {
+    expect run_command("list -", input: script) == printed([
+      "   1  first:                 [hours]",
+      "   1    push 3600            [hours 3600]",
+      "   1    mul                  [(3600*hours)]",
+      "   1    ret                  [(3600*hours)]",
+      "      ; 3 instructions, with 0 copies, 0 swaps, 0 stores, 0 loads",
+      "",
+      "   2  last:                  [hours]",
+      "   2    push 60              [hours 60]",
+      "   2    mul                  [(hours*60)]",
+      "   2    push 60              [(hours*60) 60]",
+      "   2    mul                  [((hours*60)*60)]",
+      "   2    ret                  [((hours*60)*60)]",
+      "      ; 5 instructions, with 0 copies, 0 swaps, 0 stores, 0 loads",
+      "",
+      "   3  refund:                [paid]",
+      "   3    push 0               [paid 0]",
+      "   3    swap 2               [0 paid]",
+      "   3    sub                  [(0-paid)]",
+      "   3    ret                  [(0-paid)]",
+      "      ; 4 instructions, with 0 copies, 1 swap, 0 stores, 0 loads",
+    ])
+  })
+}
+
+test "a trace shows the short form" with scenarios {
+  script = """
+    fn price(hour) \{
+      if hour >= 12 + 4 \{ return 1200 - 1200 * 25 / 100 }
+      return 1200
+    }
+    """
+  with_tool(() => {
+    expect run_command("run - price 17 --trace", input: script) == printed([
+      "   2    push 16              [hour=17 16]",
+      "   2    ge                   [(hour>=16)=1]",
+      "   2    jz .end1             []",
+      "   2    push 900             [900]",
+      "   2    ret                  [900]",
+      "900",
+    ])
+  })
+}
+
+test "a variable never counts as a number" with scenarios {
+  script = """
+    fn tax(food) \{
+      let rate = 2 - 2
+      return food * rate
+    }
+    """
+  with_tool(() => {
+    expect run_command("list -", input: script) == printed([
+      "   1  tax:                   [food]",
+      "   2    push 0               [food 0]",
+      "   2    ; rate = 0           [food rate]",
+      "   3    mul                  [(food*rate)]",
+      "   3    ret                  [(food*rate)]",
+      "      ; 3 instructions, with 0 copies, 0 swaps, 0 stores, 0 loads",
+    ])
+  })
+}

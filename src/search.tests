@@ -35,8 +35,11 @@ test "a value that would sink too deep is stored once, before the loop" {
 test "an operand goes ahead of one that takes work" {
   expect moves_in("fn f(a, b) \{ return 100 - (a + 1) * 2, a, b }")[0].first_items(2)
     == [:push(100), :dup(3)]
-  expect moves_in("fn f(a) \{ return 1, 2, 3, -4 * 5, 6 }", reach: 2)
-    == [[:drop, :push(1), :push(2), :push(3), :push(-4), :push(5), :push(6)]]
+
+  // This product doesn't fit, so it isn't worked out when compiling.
+  highest = Int.max_value()
+  expect moves_in("fn f(a) \{ return 1, 2, 3, -4 * {highest}, 6 }", reach: 2)
+    == [[:drop, :push(1), :push(2), :push(3), :push(-4), :push(highest), :push(6)]]
 }
 
 test "the search makes random functions cheaper" {

@@ -1,0 +1,92 @@
+import ./code { Instruction }
+import ./compiler
+import ./machine
+import ./syntax { ScriptError }
+
+const lowest = Int.min_value()
+const highest = Int.max_value()
+
+fn script_of(body: Str) -> Text {
+  "fn f(a, b) \{ {body} }  fn g(a) \{ return 100 / a }  fn pair(a) \{ return a, a }"
+}
+
+// The operators, calls, pushes and tests in the code for a body, in order.
+fn work_in(body: Str) -> Text {
+  program = compiler.compile(script_of(body), 4).program
+  words = program.routines[0].lines.filter_map(line => word_for(line.instruction))
+  words.join(" ")
+}
+
+fn word_for(instruction: Instruction) -> Text? {
+  match instruction {
+    :move(:push(number)) => "{number}"
+    :unary(operator) => "{operator.mnemonic}"
+    :binary(operator) => "{operator.mnemonic}"
+    :call(_) => "call"
+    :jump_if(_, _) => "test"
+    else => none
+  }
+}
+
+// The results of a body, or else why it stopped and the text there.
+fn outcome_of(body: Str, a: Int, b: Int) -> Text {
+  script = script_of(body)
+  checked = compiler.compile(script, 4)
+  results = machine.run(checked, 0, [a, b], 10, (_, _, _) => {}) catch stopped {
+    reason = match stopped.reason {
+      :arithmetic(:overflow) => "overflow"
+      :arithmetic(:division_by_zero) => "division by zero"
+      :too_many_calls => "too many calls"
+    }
+
+    return "{reason} at {script[stopped.offset..].first_bytes(3)}"
+  }
+
+  "{results}"
+}
+
+fn complaint(body: Str) -> Text {
+  _ = compiler.compile(script_of(body), 4) catch ScriptError(error) { return error.message }
+  "accepted"
+}
+
+test "an operator on numbers is one push, wherever it stands" {
+  expect work_in("let c = 2 * 3  return c") == "6"
+  expect work_in("a, b = 1 < 2, 7 % 4  return a, b") == "1 3"
+  expect work_in("let c, d = pair(-(2 + 3))  return g(8 / 2)") == "-5 call 4 call"
+  expect work_in("if a \{ return a } else if b < 2 + 2 \{ return b }  return a") == "test 4 lt test"
+  expect work_in("while not 3 - 3 \{ return a }  return b") == "1 test"
+}
+
+test "`and` and `or` are worked out from the left, while both sides are numbers" {
+  expect work_in("return 2 and 3 and 4, 2 and 0 and 4, 0 or 0 or -4, 0 or 0") == "1 0 1 0"
+  expect work_in("if 2 and 3 and a \{ return a }  return b") == "1 test test"
+  expect work_in("if 0 or 0 or a \{ return a }  return b") == "0 test test"
+  expect work_in("if a and 2 and 3 \{ return a }  return b") == "test 2 test 3 test"
+  expect work_in("if 0 and a \{ return a }  return b") == "0 test test"
+}
+
+test "an operator on numbers that has no answer stops only a run that gets to it" {
+  (expression, stop) = each(
+    ("6 / (2 - 2)", "division by zero at / ("),
+    ("1 + 6 % 0", "division by zero at % 0"),
+    ("{highest} + 1 - 1", "overflow at + 1"),
+    ("{lowest} / -1", "overflow at / -"),
+    ("-({lowest})", "overflow at -(-"),
+  )
+
+  body = "if a \{ return {expression} }  return b"
+  expect outcome_of(body, 1, 7) == stop
+  expect outcome_of(body, 0, 7) == "[7]"
+  expect outcome_of("return 0 and {expression}, 1 or {expression}", 0, 0) == "[0, 1]"
+}
+
+test "the lowest number can be an answer" {
+  expect work_in("return -{highest} - 1, {lowest} % -1") == "{lowest} 0"
+}
+
+test "a condition that's known is still tested, and its loop may still end" {
+  expect work_in("if 1 > 2 \{ return a }  return b") == "0 test"
+  expect work_in("while 1 + 1 \{ return a }  return b") == "2 test"
+  expect complaint("while 1 + 1 \{ return a }") == "`f` can reach its end without a `return`"
+}
