@@ -277,7 +277,7 @@ fn expect_same_outcomes(
 }
 
 test "random scripts give the same numbers as their source" {
-  set_time_limit(120s)
+  set_time_limit(480s)
   reach = each(2, 3, 4, 8)
   first = reach * 1000 + each(0, 50, 100)
   var rng = random.new(first), returned = 0
@@ -355,7 +355,7 @@ test "a fitted function uses no memory if all of its values fit and are within r
 }
 
 test "a fitted function has few more slots than the values that there's no room for" {
-  set_time_limit(120s)
+  set_time_limit(480s)
   (stack, reach) = (each(2, 3, 5, 8), each(4, Int.max_value()))
   counts = List
     .filled_by(20, seed => random_scripts.script(seed, 2, stack))

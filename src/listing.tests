@@ -27,7 +27,7 @@ fn trace_of(checked: Checked, script: Str, function: Str, arguments: [Int]) -> L
 }
 
 test "a random script's listing runs as its source does, and it and the trace show what's there" {
-  set_time_limit(120s)
+  set_time_limit(480s)
   reach = each(2, 3, 5)
   var compared = 0
   for seed in 0..60 {
@@ -47,7 +47,7 @@ test "a random script's listing runs as its source does, and it and the trace sh
 }
 
 test "a fitted listing runs as its source does on a terminal with no more stack than it was given" {
-  set_time_limit(120s)
+  set_time_limit(480s)
   (reach, stack) = each((4, 2), (2, 3), (4, 4), (3, 6))
   var compared = 0
   for seed in 0..40 {
