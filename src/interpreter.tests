@@ -134,7 +134,16 @@ fn known_parts(parts: [Condition]) -> List<Int>? {
   if numbers.size == parts.size { numbers } else { none }
 }
 
-fn is_taken_away(left: Expression, link: Link) -> Bool { known(:chain(left, [link])) is not none }
+fn is_taken_away(left: Expression, link: Link) -> Bool {
+  (first, second) = (known(left), known(link.operand))
+  known(:chain(left, [link])) is not none or match link.operator {
+    :add => first == 0 or second == 0
+    :subtract => second == 0
+    :multiply => first == 1 or second == 1
+    :divide => second == 1
+    else => false
+  }
+}
 
 fn answer(operator: Binary, left: Int, right: Int) -> Int? {
   operate(operator, left, right, 0) catch _ { return none }

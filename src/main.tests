@@ -399,3 +399,14 @@ test "a variable never counts as a number" with scenarios {
     ])
   })
 }
+
+test "the figures and the limits go by the shorter code" with scenarios {
+  script = """
+    fn fee(km) \{ return km + (2 + 3) * (4 + 5) }
+    fn order(km) \{ return fee(km * (3 - 2)) - (10 - 2 * 5) }
+    """
+  with_tool(() => {
+    expect run_command("needs - --stack 2 --slots 0", input: script)
+      == printed(["fee stack 2 slots 0 calls 1", "order stack 2 slots 0 calls 2"])
+  })
+}

@@ -1,4 +1,5 @@
 // Works out the parts of an expression that are already known, so that the terminal needn't.
+import ./operators { Binary }
 import ./syntax { Condition, Expression, Link }
 
 // An operator on numbers that has no answer, as in `1 / 0`, stays, to stop a run that gets to it.
@@ -39,13 +40,27 @@ fn known(short: Expression) -> Int? {
   if short is :number(number) { number } else { none }
 }
 
+// What can stand in for an operator's answer.
+type Shortcut = number(Int) | left | right
+
+// An operand is none unless it counts as a number.
+fn shortcut(operator: Binary, left: Int?, right: Int?) -> Shortcut? {
+  match (left, operator, right) {
+    (some(first), _, some(second)) => :number(operator.apply(first, second) catch _ { return none })
+    (_, :add | :subtract, some(0)) | (_, :multiply | :divide, some(1)) => :left
+    (some(0), :add, _) | (some(1), :multiply, _) => :right
+    else => none
+  }
+}
+
 // Applies an operator to two short forms.
 fn joined(take left: Expression, take link: Link) -> Expression {
-  if known(left) is some(first) and known(link.operand) is some(second) {
-    return :number(link.operator.apply(first, second) catch _ { return extended(left, link) })
+  match shortcut(link.operator, known(left), known(link.operand)) {
+    some(:number(number)) => :number(number)
+    some(:left) => left
+    some(:right) => link.operand
+    none => extended(left, link)
   }
-
-  extended(left, link)
 }
 
 // Adds an operator that has to run. A long chain stays flat.

@@ -90,3 +90,25 @@ test "a condition that's known is still tested, and its loop may still end" {
   expect work_in("while 1 + 1 \{ return a }  return b") == "2 test"
   expect complaint("while 1 + 1 \{ return a }") == "`f` can reach its end without a `return`"
 }
+
+test "adding or subtracting 0, and multiplying or dividing by 1, leave the other operand" {
+  expect work_in("return {each("a + 0", "0 + a", "a - 0", "a * 1", "1 * a", "a / 1")}") == ""
+  expect work_in("return (3 - 2) * (a - b + (2 - 2)) / (0 or 5)") == "sub"
+}
+
+test "other operators with a 0 or a 1 stay" {
+  expect work_in("return 0 - a") == "0 sub" and work_in("return a * -1") == "-1 mul"
+  expect work_in("return 0 / a") == "0 div" and work_in("return 1 / a") == "1 div"
+  expect work_in("return a % 1") == "1 rem" and work_in("return a / 0") == "0 div"
+  expect work_in("return a + 1 - 1") == "1 add 1 sub" and work_in("return - -a") == "neg neg"
+}
+
+test "the operand that's left is compiled as if it stood alone" {
+  expect work_in("a = a + 0  return a") == ""
+  expect work_in("if (a and not b) * 1 \{ return a }  return b") == "test test"
+}
+
+test "a call with an operator after it still has to have one result" {
+  expect complaint("let c, d = pair(a) + 0  return c") == "this has 2 names but 1 value"
+  expect complaint("let c = 1 * pair(a)  return c") == "`pair` returns 2 values, not 1"
+}
