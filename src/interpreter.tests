@@ -89,22 +89,49 @@ fn Interpreter.handed_over(
   numbers
 }
 
-fn Interpreter.value(edit self, expression: Expression, variables: Variables) -> Int {
+// Without `is_needed`, the terminal has no use for the value, since it's multiplied by 0.
+fn Interpreter.value(
+  edit self,
+  expression: Expression,
+  variables: Variables,
+  is_needed: Bool = true,
+) -> Int {
   match expression {
     :number(number) => number
     :variable(name) => variables.get(name.text) else panic("no variable")
     :call(name, arguments) => @call(name.text, @handed_over(arguments, variables))[0]
     :unary(:negate, offset, inner) => operate(:subtract, 0, @value(inner, variables), offset)
-    :unary(:is_zero, _, inner) => bit(@value(inner, variables) == 0)
+    :unary(:is_zero, _, inner) => bit(@value(inner, variables, is_needed) == 0)
     :chain(first, links) => {
       (left, link) = split(first, links)
-      numbers = (@value(left, variables), @value(link.operand, variables))
-      if not is_taken_away(left, link) { @seen.push(variables) }
-      operate(link.operator, numbers.0, numbers.1, link.offset)
+      is_done = not is_taken_away(left, link) and (is_needed or is_risky(link))
+      needs_operands = is_done or (is_needed and known(expression) is none)
+      left_number = @value(left, variables, needs_operands)
+      right_number = @value(link.operand, variables, needs_operands)
+      if is_done { @seen.push(variables) }
+      operate(link.operator, left_number, right_number, link.offset)
     }
-    :all_of(parts) => bit(parts.all(part => @value(part.expression, variables) != 0))
-    :any_of(parts) => bit(parts.any(part => @value(part.expression, variables) != 0))
+    :all_of(parts) => bit(not @finds(false, parts, variables, is_needed))
+    :any_of(parts) => bit(@finds(true, parts, variables, is_needed))
+    :among(_, _, _) => panic("only shortening makes this")
   }
+}
+
+// Works out the parts in turn, until one is true or false as wanted.
+fn Interpreter.finds(
+  edit self,
+  wanted: Bool,
+  parts: [Condition],
+  variables: Variables,
+  is_needed: Bool,
+) -> Bool {
+  for at, part in parts {
+    is_tested = is_needed
+      or live_parts(parts, wanted).last_items(parts.size - max(at, 1)).any(later => has_risk(later))
+    if (@value(part.expression, variables, is_tested) != 0) == wanted { return true }
+  }
+
+  false
 }
 
 // Returns a chain's last operator, and all that's on its left.
@@ -122,10 +149,13 @@ fn known(expression: Expression) -> Int? {
     :unary(:is_zero, _, inner) => bit((try known(inner)) == 0)
     :chain(first, links) => {
       (left, link) = split(first, links)
-      answer(link.operator, try known(left), try known(link.operand))
+      (number, other) = (known(left), known(link.operand))
+      if link.operator is :multiply and (number == 0 or other == 0) { return 0 }
+      answer(link.operator, try number, try other)
     }
     :all_of(parts) => bit(not (try known_parts(parts)).has(0))
     :any_of(parts) => bit((try known_parts(parts)).any(number => number != 0))
+    :among(_, _, _) => panic("only shortening makes this")
   }
 }
 
@@ -143,6 +173,40 @@ fn is_taken_away(left: Expression, link: Link) -> Bool {
     :divide => second == 1
     else => false
   }
+}
+
+// Whether the operator counts as able to stop the run, by NOTES.md.
+fn is_risky(link: Link) -> Bool {
+  divisor = known(link.operand) else 0
+  link.operator is :add | :subtract | :multiply
+    or (link.operator is :divide | :remainder and divisor == 0)
+    or (link.operator is :divide and divisor == -1)
+}
+
+// Whether any of an expression stays in the code if its value isn't needed.
+fn has_risk(expression: Expression) -> Bool {
+  match expression {
+    :number(_) | :variable(_) => false
+    :call(_, _) => true
+    :unary(operator, _, inner) =>
+      (operator is :negate and known(expression) is none) or has_risk(inner)
+    :chain(first, links) => {
+      (left, link) = split(first, links)
+      (is_risky(link) and not is_taken_away(left, link)) or has_risk(left) or has_risk(link.operand)
+    }
+    :all_of(parts) => live_parts(parts, false).any(part => has_risk(part))
+    :any_of(parts) => live_parts(parts, true).any(part => has_risk(part))
+    :among(_, _, _) => panic("only shortening makes this")
+  }
+}
+
+// The parts of an `and` or an `or`, with a plain number for each that the numbers before it settle.
+fn live_parts(parts: [Condition], stops_at: Bool) -> List<Expression> {
+  List.filled_by(parts.size, at => {
+    is_settled = known_parts(parts[..=at]) is some(numbers)
+      and numbers[..at].any(number => (number != 0) == stops_at)
+    if is_settled { :number(0) } else { parts[at].expression }
+  })
 }
 
 fn answer(operator: Binary, left: Int, right: Int) -> Int? {

@@ -174,7 +174,7 @@ fn Builder.statement(edit self, statement: Statement) {
       @loops[innermost].breaks.append(exits)
     }
     :restart_loop => _ = @end(:jump(@loops[@innermost_loop("continue", offset)].test), [], offset)
-    :finish(values) => _ = @end(:finish, @operands(shorten.all(values)), offset)
+    :finish(values) => _ = @end(:finish, @operands(@shortened(values)), offset)
   }
 }
 
@@ -188,7 +188,8 @@ fn Builder.innermost_loop(self, keyword: Str, offset: Size) -> Size {
 
 fn Builder.assign(edit self, targets: [Variable], values: [Expression], offset: Size) {
   if values is [:call(name, arguments)] {
-    step = @call(name, shorten.all(arguments), targets.size)
+    callee = @callee(name, arguments.size, targets.size)
+    step = @call(name, callee, @shortened(arguments))
     return @add(Step { ..step, targets })
   }
 
@@ -197,7 +198,7 @@ fn Builder.assign(edit self, targets: [Variable], values: [Expression], offset: 
     fail ScriptError { offset, message }
   }
 
-  short = shorten.all(values)
+  short = @shortened(values)
   operands = if targets is [target] { [@operand(short[0], into: target)] } else { @operands(short) }
 
   if operands != targets.map(target => Operand.variable(target)) {
@@ -243,8 +244,33 @@ fn Builder.repeat(edit self, guarded: Guarded, offset: Size) {
 
 // Expressions
 
+fn Builder.shortened(self, expressions: [Expression]) -> List<Expression> {
+  for expression in expressions { @look_over(expression) }
+  shorten.all(expressions)
+}
+
+// Reports the first mistake in an expression as it's written, since its short form may lack it.
+fn Builder.look_over(self, expression: Expression) {
+  match expression {
+    :number(_) => {}
+    :variable(name) => _ = @look_up(name)
+    :call(name, arguments) => {
+      _ = @callee(name, arguments.size, 1)
+      for argument in arguments { @look_over(argument) }
+    }
+    :unary(_, _, inner) => @look_over(inner)
+    :chain(first, links) => {
+      @look_over(first)
+      for link in links { @look_over(link.operand) }
+    }
+    :all_of(parts) | :any_of(parts) => for part in parts { @look_over(part.expression) }
+    :among(_, _, _) => panic("it hasn't been shortened yet")
+  }
+}
+
 // Ends the open block with branches on a statement's condition.
 fn Builder.test(edit self, condition: Condition) -> Outcomes {
+  @look_over(condition.expression)
   @branch_on(shorten.shortened(condition.expression), condition.offset)
 }
 
@@ -283,14 +309,14 @@ fn Builder.operands(edit self, expressions: [Expression]) -> List<Operand> {
   expressions.map(expression => @operand(expression))
 }
 
-// Adds the steps that work out an expression. If there are any, the last one writes `into`, or else
-// a new temporary.
+// Adds the steps that work out a shortened expression. If its value takes a step, that writes
+// `into` or a new temporary.
 fn Builder.operand(edit self, expression: Expression, into: Variable? = none) -> Operand {
   match expression {
     :number(number) => :number(number)
     :variable(name) => :variable(@look_up(name))
     :call(name, arguments) => {
-      step = @call(name, arguments, 1)
+      step = @call(name, @callee(name, arguments.size, 1), arguments)
       @compute(step, into, @numbered(name.text))
     }
     :unary(operator, offset, inner) => {
@@ -313,6 +339,14 @@ fn Builder.operand(edit self, expression: Expression, into: Variable? = none) ->
     :any_of(parts) => {
       outcomes = @test_until_no(parts, part => part.negated()).negated()
       @truth(outcomes, into, "or", parts[0].offset)
+    }
+    :among(before, inner, after) => {
+      _ = @operands(before)
+
+      // What comes after may read the value that `into` has now.
+      value = @operand(inner, if after.is_empty() { into } else { none })
+      _ = @operands(after)
+      value
     }
   }
 }
@@ -341,16 +375,21 @@ fn Builder.truth(
   :variable(target)
 }
 
-// Works out the arguments, and returns the step that makes the call, without its targets.
-fn Builder.call(edit self, name: Name, arguments: [Expression], result_count: Size) -> Step {
+// Returns the function that a call names, if it takes and returns that many values.
+fn Builder.callee(self, name: Name, argument_count: Size, result_count: Size) -> Size {
   callee: Signature = @signatures.get(name.text) else fail misuse(name, "isn't a function")
-  if arguments.size != callee.parameter_count {
-    fail misuse(name, "takes {callee.parameter_count.with_noun("value")}, not {arguments.size}")
+  if argument_count != callee.parameter_count {
+    fail misuse(name, "takes {callee.parameter_count.with_noun("value")}, not {argument_count}")
   }
 
   if result_count != callee.result_count {
     fail misuse(name, "returns {callee.result_count.with_noun("value")}, not {result_count}")
   }
 
-  Step { action: :call(callee.index), operands: @operands(arguments), offset: name.offset }
+  callee.index
+}
+
+// Works out the arguments, and returns the step that makes the call, without its targets.
+fn Builder.call(edit self, name: Name, callee: Size, arguments: [Expression]) -> Step {
+  Step { action: :call(callee), operands: @operands(arguments), offset: name.offset }
 }

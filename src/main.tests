@@ -410,3 +410,35 @@ test "the figures and the limits go by the shorter code" with scenarios {
       == printed(["fee stack 2 slots 0 calls 1", "order stack 2 slots 0 calls 2"])
   })
 }
+
+test "an answer counts as a number for the operator around it" with scenarios {
+  script = """
+    fn total(food) \{
+      return 0 + 1 * food * 1 / 1 + 0 - food * 0 / 100
+    }
+    fn tip(food) \{
+      return 0 * food + 50
+    }
+    """
+  with_tool(() => {
+    expect run_command("list -", input: script) == printed([
+      "   1  total:                 [food]",
+      "   2    ret                  [food]",
+      "      ; 1 instruction, with 0 copies, 0 swaps, 0 stores, 0 loads",
+      "",
+      "   4  tip:                   [_]",
+      "   5    drop                 []",
+      "   5    push 50              [50]",
+      "   5    ret                  [50]",
+      "      ; 3 instructions, with 0 copies, 0 swaps, 0 stores, 0 loads",
+    ])
+  })
+}
+
+test "a mistake is reported even if it's multiplied by 0" with scenarios {
+  script = "fn total(food, tip) \{\n  return food + tipp * 0\n}\n"
+  with_tool(() => {
+    expect run_command("list -", input: script)
+      == refused(1, "<stdin>:2:17: `tipp` isn't declared here")
+  })
+}

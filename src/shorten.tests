@@ -112,3 +112,61 @@ test "a call with an operator after it still has to have one result" {
   expect complaint("let c, d = pair(a) + 0  return c") == "this has 2 names but 1 value"
   expect complaint("let c = 1 * pair(a)  return c") == "`pair` returns 2 values, not 1"
 }
+
+test "a product with 0 is the number 0, and what can't stop the run goes with it" {
+  factor = each("a", "(a < b)", "(a / 100 % -1)", "(not a)", "(a and b or a != 5)", "(a + 0)")
+  expect work_in("return {factor} * 0 + 5, 0 * {factor} == 0") == "5 1"
+}
+
+test "what could stop the run stays in a product with 0, which still counts as a number" {
+  (factor, work) = each(
+    ("g(a < 2)", "2 lt call"),
+    ("-a", "neg"),
+    ("(a / b)", "div"),
+    ("(a / -1)", "-1 div"),
+    ("(a % 0)", "0 rem"),
+    ("(1 / 0)", "1 0 div"),
+    ("((a + b) / 100 < g(b))", "add call"),
+    ("(not a - b or b < 3)", "sub"),
+    ("(a and g(b) and b < 3)", "test call test 1 0"),
+  )
+
+  product = each("{factor} * 0", "0 * {factor}")
+  expect work_in("return -({product} + 2) * 3") == "{work} -6"
+  expect work_in("return b * (1 - {product})") == work
+}
+
+test "a product with 0 stops the run where its source does" {
+  expect outcome_of("return a / b * 0", 1, 0) == "division by zero at / b"
+  expect outcome_of("return 0 * (a + b)", highest, 1) == "overflow at + b"
+  expect outcome_of("return a * 2 * 0", highest, 1) == "overflow at * 2"
+  expect outcome_of("return a * 0 * 2", highest, 1) == "[0]"
+  expect outcome_of("return -a * 0", lowest, 1) == "overflow at -a "
+  expect outcome_of("return g(a) * 0", 0, 1) == "division by zero at / a"
+  expect outcome_of("return f(a, b) * 0", 0, 1) == "too many calls at f(a"
+}
+
+test "what stays of a product with 0 runs in its turn, and only if the source gets to it" {
+  expect outcome_of("return a * 2 + a / b * 0", highest, 0) == "overflow at * 2"
+  expect outcome_of("return a / b * 0 + a * 2", highest, 0) == "division by zero at / b"
+  expect outcome_of("return a + a / b * 0 + a", highest, 0) == "division by zero at / b"
+  expect outcome_of("return 0 and g(a) * 0, 1 or g(a) * 0, (a and g(a)) * 0", 0, 0) == "[0, 1, 0]"
+  expect outcome_of("return 1 and g(a) * 0", 0, 0) == "division by zero at / a"
+}
+
+test "what stays of a product with 0 reads a variable before it's assigned" {
+  body = "a = a - 1 + b / a * 0  return a"
+  expect outcome_of(body, 1, 5) == "[0]"
+  expect outcome_of(body, 0, 5) == "division by zero at / a"
+}
+
+test "the first mistake is reported, whether or not it's shortened away" {
+  expect complaint("return x * 0 + y") == "`x` isn't declared here"
+  expect complaint("if 0 and (a < x) * 0 \{ return y }  return a") == "`x` isn't declared here"
+  expect complaint("return 0 and h(x) * 0") == "`h` isn't a function"
+  expect complaint("return 1 or 0 * g(a, x)") == "`g` takes 1 value, not 2"
+  expect complaint("return 0 and 0 * pair(a)") == "`pair` returns 2 values, not 1"
+  expect complaint("let c, d = g(x * 0)  return c") == "`g` returns 1 value, not 2"
+  expect complaint("let c, d = pair(x * 0)  return c") == "`x` isn't declared here"
+  expect complaint("let c, d = x * 0  return c") == "this has 2 names but 1 value"
+}
