@@ -290,6 +290,25 @@ test "random scripts give the same numbers as their source" {
   expect returned > 50 * 6 * 3 / 4
 }
 
+test "a script with much to shorten gives the same numbers, or fails at the same operator" {
+  set_time_limit(120s)
+  (batch, limits) = each((0, Limits {}), (1, Limits { stack: 2 }))
+  inputs: List<List<Int>> = [[3, 5], [0, 1], [-1, 0], [highest, 2], [Int.min_value(), -1]]
+  var returned = 0
+  for seed in batch * 600..(batch + 1) * 600 {
+    script = random_scripts.numeric_script(seed)
+    (functions, checked) = (parser.parse(script), compile(script, 4, limits))
+    for arguments in inputs {
+      expected = outcome_of_source(functions, arguments)
+      expect outcome_of_code(checked, arguments) == expected
+      if expected is :returned(_) { returned += 1 }
+    }
+  }
+
+  // Both ways of ending are common.
+  expect 600 * 5 / 4 < returned < 600 * 5 * 3 / 4
+}
+
 type ShortReach = Int where 2 <= it <= 6
 
 test "any arguments give the same numbers, or fail at the same operator" (

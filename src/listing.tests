@@ -73,6 +73,35 @@ test "a fitted listing runs as its source does on a terminal with no more stack 
   expect compared > 30
 }
 
+// The second machine expects each binary operator that isn't taken away, and no other.
+test "a script with much to shorten runs just the operators that are left" {
+  set_time_limit(120s)
+  var compared = 0
+  for seed in 0..1500 {
+    script = random_scripts.numeric_script(seed)
+    checked = compiler.compile(script, 4)
+    listing = listing_of(checked.program, script)
+    expected = terminal.run(script, listing, 4, "f2", [3, 5]) catch interpreter.Stopped(_) {
+      continue
+    }
+
+    expect trace_of(checked, script, "f2", [3, 5]) == expected
+    compared += 1
+  }
+
+  expect compared > 600
+}
+
+test "operators that are taken away leave no mark on a listing" {
+  set_time_limit(120s)
+  for seed in 0..30 {
+    (plain, padded) = (random_scripts.script(seed, 3), random_scripts.padded_script(seed, 3))
+    expect padded.size > plain.size
+    expect listing_of(compiler.compile(padded, 8).program, padded)
+      == listing_of(compiler.compile(plain, 8).program, plain)
+  }
+}
+
 // What the script must say, in one of these ways, on the line that's listed beside an instruction.
 // Any line will do for a move, a jump or the label that it goes to.
 fn wordings(instruction: [Text]) -> List<Text> {

@@ -16,12 +16,22 @@ type Writer {
   result_count: Int = 0,
   has_depth: Bool = false,
   max_width: Int = Int.max_value(),  // how many values a function may take or return
+  favors_numbers: Bool = false,
+  padding: random.Rng? = none,  // apart from `rng`, so that padding changes nothing else
 }
 
 // The function to call is `f2`, which has this many parameters. It may call `f0` and `f1`, and the
 // three are written in any order.
 pub fn script(seed: Int, parameter_count: Int, max_width: Int = Int.max_value()) -> Text {
-  var writer = Writer { rng: random.new(seed), max_width }
+  written_by(Writer { rng: random.new(seed), max_width }, parameter_count)
+}
+
+// The same script as `script` gives, with operators added that shortening takes away.
+pub fn padded_script(seed: Int, parameter_count: Int) -> Text {
+  written_by(Writer { rng: random.new(seed), padding: random.new(seed) }, parameter_count)
+}
+
+fn written_by(take writer: Writer, parameter_count: Int) -> Text {
   recurses = writer.rng.chance(0.4)
   helpers: List<Callee> = [
     writer.callee("f0", writer.rng.below(7), recurses),
@@ -65,6 +75,15 @@ pub fn plain_script(seed: Int) -> Text {
   })
 
   "fn f({parameters}) \{\n{body}return {results.join(", ")}\n}\n"
+}
+
+// A function `f2` of two parameters, whose expressions are full of zeros, ones and ways to stop.
+pub fn numeric_script(seed: Int) -> Text {
+  var writer = Writer { rng: random.new(seed), favors_numbers: true, result_count: 1 }
+  writer.callees = [Callee { name: "f0", parameter_count: 1, result_count: 1, depth_at: none }]
+  writer.variables = writer.fresh_names(2)
+  body = writer.statements(writer.rng.below(2), depth: 1, is_in_loop: false)
+  "fn f0(a) \{ return 12 / a }\nfn f2(v0, v1) \{\n{body}return {writer.expression(3)}\n}\n"
 }
 
 // Several short functions that call one another every which way, often with nothing left to do.
@@ -226,6 +245,58 @@ const operators: List<Text> = [
 ]
 
 fn Writer.expression(edit self, depth: Int) -> Text {
+  text = if @favors_numbers { @numeric_expression(depth) } else { @usual_expression(depth) }
+  if edit @padding is some(rng) { padded(text, @variables, edit rng) } else { text }
+}
+
+fn padded(text: Str, variables: [Text], edit rng: random.Rng) -> Text {
+  other = rng.choice(variables) else "7"
+  zeros: List<Text> = [
+    "0",
+    "(not 5)",
+    "-(4 % 2)",
+    "(3 and 0)",
+    "{other} * 0",
+    "0 * ({other} / 9 < 2)",
+  ]
+  ones: List<Text> = ["1", "(not 0)", "(2 < 3)", "(0 or 0 or 8)", "({other} * 0 + 1)"]
+  (zero, one) = (zeros[rng.below(zeros.size)], ones[rng.below(ones.size)])
+  match rng.below(8) {
+    0 => "({text} + {zero})"
+    1 => "({zero} + {text} - {zero})"
+    2 => "({one} * {text})"
+    3 => "({text} * {one} / {one})"
+    else => text
+  }
+}
+
+const favored_numbers: List<Int> = [0, 0, 0, 0, 1, 1, 1, 2, -1, 7, Int.max_value(), Int.min_value()]
+
+fn Writer.numeric_expression(edit self, depth: Int) -> Text {
+  if depth == 0 or @rng.chance(0.25) {
+    if @rng.chance(0.35) and @rng.choice(@variables) is some(variable) { return variable }
+    return "{favored_numbers[@rng.below(favored_numbers.size)]}"
+  }
+
+  if @rng.chance(0.1) and @call(1, depth - 1) is some(call) { return call }
+  var text = @expression(depth - 1)
+  (choices, count) = match @rng.below(12) {
+    0 => return "-{text}"
+    1 => return "(not {text})"
+    2 => ("== != < <= > >=", 1)
+    3 | 4 => ("and or", @rng.between(1, 3))
+    else => ("+ + - * * * * * / %", @rng.between(1, 3))
+  }
+
+  symbols = choices.words().list()
+  for _ in 0..count {
+    text += " {symbols[@rng.below(symbols.size)]} {@expression(depth - 1)}"
+  }
+
+  "({text})"
+}
+
+fn Writer.usual_expression(edit self, depth: Int) -> Text {
   if depth == 0 or @rng.chance(0.25) {
     if @rng.chance(0.8) and @rng.choice(@variables) is some(variable) { return variable }
     return "{@rng.between(-9, 30)}"

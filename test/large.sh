@@ -5,7 +5,12 @@ set -e
 # Prints the text once for each number from 1 to the count, with that number in place of each @.
 repeat() {
   awk -v count="$1" -v text="$2" 'BEGIN {
-    for (n = 1; n <= count; n++) { line = text; gsub(/@/, n, line); print line }
+    pieces = split(text, piece, "@")
+    for (n = 1; n <= count; n++) {
+      line = piece[1]
+      for (at = 2; at <= pieces; at++) line = line n piece[at]
+      print line
+    }
   }'
 }
 
@@ -38,12 +43,24 @@ expect_needs() {
 
 { echo 'fn f(a) {'; repeat 10000 'while a < @ { a = a + 1 }'; echo 'return a }'; } | expect_result 10000
 
+# Long chains that are shortened, with and without parts that have to stay.
+{ echo 'fn f(a) { return 0'; repeat 100000 '+ @ * 1 + a * 0'; echo '}'; } | expect_result 5000050000
+expect_needs 'f stack 1 slots 0 calls 1'
+{ echo 'fn f(a) { return 0'; repeat 30000 '+ @ / a * 0'; echo '+ a'; repeat 30000 '- -a * 0'; echo '}'; } |
+  expect_result 1
+{ echo 'fn f(a) { return a'; repeat 30000 '+ -a * 0 + a'; echo '}'; } | expect_result 30001
+{ echo 'fn f(a) { return 1'; repeat 30000 'and -a * 0 + @'; echo '}'; } | expect_result 1
+
 # A thousand values are live at once.
 { echo 'fn f(a) {'; repeat 1000 'let v@ = a * @'; echo 'return 0'; repeat 1000 '+ v@'; echo '}'; } |
   expect_result 500500
 
 # The deepest nesting that's allowed.
 { echo 'fn f(a) { return'; repeat 498 'a - ('; echo a; repeat 498 ')'; echo '}'; } | expect_result 1
+{ echo 'fn f(a) { return'; repeat 498 '0 or a and a <= a + 0 * ('; echo a; repeat 498 ')'; echo '}'; } |
+  expect_result 1
+{ echo 'fn f(a) { return'; repeat 498 '0 or a and a <= -a * 0 + a * ('; echo a; repeat 498 ')'; echo '}'; } |
+  expect_result 1
 { echo 'fn f(a) {'; repeat 498 'if a {'; echo 'a = 7'; repeat 498 '}'; echo 'return a }'; } |
   expect_result 7
 
