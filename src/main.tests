@@ -257,6 +257,25 @@ test "a script may be empty, or have a byte-order mark and CR LF" with scenarios
   })
 }
 
+test "text that follows a carriage return in a comment is a mistake" with scenarios {
+  message = "this carriage return doesn't end the line, so what follows it is still in the comment"
+  with_tool(() => {
+    expect run_command("run - f 10", input: "fn f(a) \{ # member\r a = a - 5\n return a }\n")
+      == refused(1, "<stdin>:1:19: {message}")
+    expect run_command(
+      "needs - --stack 2",
+      input: "# Prices\rfn f(a, b, c) \{\r  return a + b + c\r}\r",
+    ) == refused(1, "<stdin>:1:9: {message}")
+  })
+}
+
+test "a carriage return may come outside a comment, or at the end of one" with scenarios {
+  script = "# Prices\r\nfn f(a) \{ # member\r \t\r\n  a = a - 5\r  return a\r\n} # end\r"
+  with_tool(() => {
+    expect run_command("run - f 10", input: script) == printed(["5"])
+  })
+}
+
 test "a wrong request exits with 2" with scenarios {
   with_tool(() => {
     expect run_command("list missing") == refused(2, "\"missing\": no such file or folder")
