@@ -25,10 +25,25 @@ type Parser {
 }
 
 pub fn parse(text: Str) -> List<Function> {
+  claim if succeeds {
+    not any at in 0..text.size { hides_text(text, at) }
+  }
+
   var parser = Parser { input: scan.new(text, scan.Comments { line: "#" }) }
   var functions = List<Function>()
   while parser.input.skip_to_token() is not none { functions.push(parser.function()) }
   functions
+}
+
+// Whether this is a carriage return in a comment, with more than blanks after it on its line. An
+// editor may show that text on a line of its own, where it looks like code.
+spec fn hides_text(text: [u8], at: Size) -> Bool {
+  text.get(at) == '\r' and any start in 0..at {
+    text[start] == '#' and any later in at + 1..text.size {
+      text[later] is not ' ' | '\t' | '\r'
+        and every between in start..=later { text[between] != '\n' }
+    }
+  }
 }
 
 // Returns where the next token starts.

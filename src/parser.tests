@@ -96,6 +96,25 @@ test "a mistake is reported where it is" {
     == "return: an earlier `return` gives 1 value, but this gives 2"
 }
 
+// Every text of up to this many pieces.
+fn texts_of(pieces: [Str], count: Int) -> List<Text> {
+  if count == 0 { return [""] }
+  shorter = texts_of(pieces, count - 1)
+  [""] + pieces.flat_map(piece => shorter.map(rest => "{piece}{rest}"))
+}
+
+test "a script that's accepted has every function that an editor shows outside its comments" {
+  for text in texts_of(["#", "\r", "\n", " \t", "fn f() \{ return 1 }"], 6) {
+    shown = text.replace("\r", "\n").lines().sum(line => line.cut('#').0.count("fn"))
+    functions = parse(text) catch e {
+      expect text[e.offset] == '\r' and e.message.contains("carriage return")
+      continue
+    }
+
+    expect functions.size == shown
+  }
+}
+
 test "deep nesting is refused, and a long run of operators isn't" {
   opening = each("return (", "return -", "return not ", "return f(")
   deep = "fn f() \{ {opening}{opening.trim_prefix("return ").repeat(10_000)}"
