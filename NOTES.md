@@ -34,6 +34,7 @@
     needs. README.md says what's shortened. The figures, the limits and rule 6 go by the shorter code.
 11. A script with nothing to shorten has exactly the listing, trace and figures that it would have
     without shortening.
+12. No text after a carriage return is silently taken as part of a comment.
 
 ## Other rules
 - A call may pass or return more values than the machine can reach. They stay on the stack, and a
@@ -41,7 +42,8 @@
 - A value "would sink too deep" when the compiler finds no order that avoids it. Rule 6 says when
   it's sure to find one. Otherwise a function may use memory even though some cleverer order would
   do without.
-- Only LF or CR LF ends a line. So a comment runs on past a carriage return by itself.
+- Only LF or CR LF ends a line. Outside a comment, a carriage return by itself counts as a space. The
+  mistake of one inside a comment is reported at that comment's first, and is a mistake in the grammar.
 - Operators and calls that aren't shortened away run in the order that they're written, even if
   their value isn't used. Only the order of the operands on the stack is the compiler's to pick.
 - In something that's multiplied by 0, these count as able to stop the run, whatever their operands

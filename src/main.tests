@@ -266,6 +266,8 @@ test "text that follows a carriage return in a comment is a mistake" with scenar
       "needs - --stack 2",
       input: "# Prices\rfn f(a, b, c) \{\r  return a + b + c\r}\r",
     ) == refused(1, "<stdin>:1:9: {message}")
+    expect run_command("list -", input: "fn f() \{\r return tax }\r\n# é\r!")
+      == refused(1, "<stdin>:2:4: {message}")
   })
 }
 

@@ -1,5 +1,6 @@
 // Reads a script's text. Line breaks mean nothing, since no statement can continue the one before.
 import scan
+import ./comments
 import ./operators { Binary }
 import ./syntax { Condition, Expression, Function, Guarded, Link, Name, ScriptError, Statement }
 
@@ -26,24 +27,21 @@ type Parser {
 
 pub fn parse(text: Str) -> List<Function> {
   claim if succeeds {
-    not any at in 0..text.size { hides_text(text, at) }
+    not any at in 0..text.size { comments.hides_text(text, at) }
   }
 
   var parser = Parser { input: scan.new(text, scan.Comments { line: "#" }) }
   var functions = List<Function>()
-  while parser.input.skip_to_token() is not none { functions.push(parser.function()) }
-  functions
-}
-
-// Whether this is a carriage return in a comment, with more than blanks after it on its line. An
-// editor may show that text on a line of its own, where it looks like code.
-spec fn hides_text(text: [u8], at: Size) -> Bool {
-  text.get(at) == '\r' and any start in 0..at {
-    text[start] == '#' and any later in at + 1..text.size {
-      text[later] is not ' ' | '\t' | '\r'
-        and every between in start..=later { text[between] != '\n' }
-    }
+  while parser.input.skip_to_token() is not none {
+    functions.push(parser.function() catch mistake {
+      // Text that was lost on the way here comes first, and may be the cause.
+      comments.refuse_hidden_text(text.bytes[..parser.input.offset()])
+      fail mistake
+    })
   }
+
+  comments.refuse_hidden_text(text)
+  functions
 }
 
 // Returns where the next token starts.

@@ -96,6 +96,21 @@ test "a mistake is reported where it is" {
     == "return: an earlier `return` gives 1 value, but this gives 2"
 }
 
+test "a comment's first carriage return is reported, if more than blanks follow it" {
+  expect complaint("# a\r \r\tb\r\n").starts_with("\r \r\tb\r: this carriage return")
+  expect complaint("\r#\r\n\r# \r# é").starts_with("\r# é: this carriage return")
+  expect complaint("#\r{each("é", "\u{c}", "\u{a0}")}").contains("carriage return")
+}
+
+test "a carriage return in a comment takes its turn among the mistakes in the grammar" {
+  expect complaint("fn f( \{ # a\r b\n") == "\{ # a\r: expected a name"
+  expect complaint("fn f() \{ }  # a\r b") == "f() \{ : `f` has no `return`"
+
+  // Each of these would have a later mistake, once the text was lost.
+  rest = each("return 1 }", "return 1\n}", "if 1 \{\n return 1 } }", "b\n return 1 +")
+  expect complaint("fn f() \{ # a\r{rest}").contains("carriage return")
+}
+
 // Every text of up to this many pieces.
 fn texts_of(pieces: [Str], count: Int) -> List<Text> {
   if count == 0 { return [""] }
