@@ -200,6 +200,43 @@ test "--stack fits recursion, and --slots judges the fitted code" with scenarios
   })
 }
 
+const order = """
+  fn net(food, off, drink, tip) \{ return tip - food * off / 100 + drink }
+  fn order(food, tip) \{ return food + net(food, 10, 250, tip) }
+  """
+
+test "a script that needs too many slots gets the code for a smaller stack" with scenarios {
+  with_tool(() => {
+    expect run_command("needs - --stack 6 --slots 0", input: order)
+      == printed(["net stack 4 slots 0 calls 1", "order stack 5 slots 0 calls 2"])
+    for command in ["list -", "run - order 900 50 --trace"] {
+      expect run_command("{command} --stack 6 --slots 0", input: order)
+        == run_command("{command} --stack 5", input: order)
+    }
+  })
+}
+
+test "a script that's within its slots keeps its code" with scenarios {
+  with_tool(() => {
+    expect run_command("needs - --stack 6 --slots 1", input: order)
+      == printed(["net stack 6 slots 0 calls 1", "order stack 6 slots 1 calls 2"])
+  })
+}
+
+test "no --stack counts as larger than any" with scenarios {
+  script = """
+    fn f(a, b, c, d) \{
+      if 100 > b \{ a = d * 100 / (c - b) }
+      return d + d * 100 - (100 + b - (a - c))
+    }
+    """
+  option = each("", "--stack 7", "--stack 17", "--stack {Int.max_value()}")
+  with_tool(() => {
+    expect run_command("needs - --slots 0 {option}", input: script)
+      == printed(["f stack 6 slots 0 calls 1"])
+  })
+}
+
 test "a script may assign more values at once than the stack holds" with scenarios {
   script = """
     fn rotate(n) \{
