@@ -109,6 +109,25 @@ pub fn calling_script(seed: Int) -> Text {
   text
 }
 
+// A few short formulas, in any order, each of which may call those that were made before it.
+pub fn layered_script(seed: Int) -> Text {
+  var writer = Writer { rng: random.new(seed) }
+  var functions = List.filled_by(writer.rng.between(2, 4), at => {
+    count = writer.rng.between(1, 4)
+    writer.variables = writer.fresh_names(count)
+    first = writer.expression(1)
+    second = writer.call(1, 0) else writer.expression(2)
+    writer.callees.push(
+      Callee { name: "f{at}", parameter_count: count, result_count: 1, depth_at: none }
+    )
+
+    "fn f{at}({writer.variables.join(", ")}) \{ return {first} - {second} }\n"
+  })
+
+  writer.rng.shuffle(edit functions)
+  functions.join("")
+}
+
 fn Writer.callee(edit self, name: Str, wanted_count: Int, recurses: Bool) -> Callee {
   parameter_count = min(wanted_count, if recurses { @max_width - 1 } else { @max_width })
   Callee {

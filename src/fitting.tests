@@ -1,0 +1,87 @@
+import ./check { Checked }
+import ./compiler
+import ./limits { Limits, SlotLimit, StackLimit }
+import ./random_scripts
+import ./syntax { ScriptError }
+
+type Answer = accepted(List<Routine>) | refused(Text)
+
+fn answer(script: Str, reach: Reach, limits: Limits) -> Answer {
+  checked = compiler.compile(script, reach, limits) catch e { return :refused(e.message) }
+  :accepted(checked.program.routines)
+}
+
+// What a stack gives without --slots. There's no code if the script is too wide for it.
+data Terminal { stack: StackLimit?, code: Checked? }
+
+// From the smallest, and ending with no limit.
+fn terminals(script: Str, reach: Reach) -> List<Terminal> {
+  stacks = List.filled_by(16, at => StackLimit.of(at + 2)) + [none]
+  stacks.map(stack => Terminal {
+    stack,
+    code: compiler.compile(script, reach, Limits { stack }) catch ScriptError(_) { none },
+  })
+}
+
+// README.md's rule, for the last of these terminals, which the script isn't too wide for.
+fn expected_answer(terminals: [Terminal], slots: SlotLimit) -> Answer {
+  for at, terminal in reverse terminals {
+    may_serve = at == terminals.size - 1 or terminal.stack is some(stack) and stack <= 16
+    if may_serve
+        and terminal.code is some(code)
+        and code.needs.all(needs => needs.slots.is_within(slots)) {
+      return :accepted(code.program.routines)
+    }
+  }
+
+  own = terminals[terminals.size - 1].code else panic("the script isn't too wide")
+  at = own.needs.find_where(needs => not needs.slots.is_within(slots)) else panic("one is over")
+  figure = own.needs[at].slots
+  wanted = "{figure} {if figure == :bounded(1) { "slot" } else { "slots" }}"
+  :refused("`{own.program.routines[at].source.name}` needs {wanted}, but --slots is {slots}")
+}
+
+test "--slots gives the code for the largest stack that will do, or else the usual refusal" {
+  set_time_limit(120s)
+  reach = each(2, 3, 4)
+  var rescued = 0, refused = 0
+  for seed in 0..60 {
+    script = random_scripts.layered_script(seed)
+    all = terminals(script, reach)
+    for slots in 0..3 {
+      var was_accepted = false
+      for at, terminal in all {
+        own = terminal.code else continue
+        given = answer(script, reach, Limits { stack: terminal.stack, slots })
+
+        // Whichever code it gets, a larger terminal never refuses what a smaller one accepts.
+        expect given is :accepted(_) or not was_accepted
+        was_accepted = given is :accepted(_)
+
+        expect given == expected_answer(all[..=at], slots)
+        if given is :refused(_) { refused += 1 }
+        if was_accepted and given != :accepted(own.program.routines) { rescued += 1 }
+      }
+    }
+  }
+
+  expect rescued > 20 and refused > 20
+}
+
+// It does without memory only on a stack of exactly this height.
+fn only_fitting(height: Int) -> Text {
+  waiting = List.filled_by(height - 6, at => "p{at}")
+  """
+    fn f({waiting.join(", ")}, a, b, c, d) \{
+      if 100 > b \{ a = d * 100 / (c - b) }
+      return d + d * 100 - (100 + b - (a - c)) + {waiting.reversed().join(" + ")}
+    }
+    """
+}
+
+test "the smaller stacks that are tried start at 16" {
+  limits = Limits { stack: each(StackLimit.of(18), none), slots: 0 }
+  expect answer(only_fitting(16), 4, limits) == answer(only_fitting(16), 4, Limits { stack: 16 })
+  expect answer(only_fitting(17), 4, Limits { stack: 17, slots: 0 }) is :accepted(_)
+  expect answer(only_fitting(17), 4, limits) == :refused("`f` needs 1 slot, but --slots is 0")
+}
