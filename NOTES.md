@@ -26,15 +26,21 @@
    with what its calls need.
 7. No run ever holds more values, slots or calls at once than `needs` says, and so never more than
    `--stack` and `--slots` allow. Fitted code keeps rules 1 to 5.
-8. Code that already fits isn't changed, and `--slots` never changes any.
+8. `--stack` doesn't change code that already fits. `--slots` changes code only where the script
+   would be refused for slots. It then gets exactly the code that the largest smaller `--stack`, of 16
+   or less, gives without `--slots`, among those whose figures are all within `--slots`. No `--stack`
+   counts as larger than any.
 9. A script is refused if a function takes or returns more values than `--stack` allows, or if its
-   `slots` figure, after any fitting, is unbounded or over `--slots`. That goes for the whole script,
-   whichever function is run.
+   `slots` figure, after any fitting, is unbounded or over `--slots` and rule 8 finds no other code.
+   The refusal is the one for the options that were given. That goes for the whole script, whichever
+   function is run.
 10. No listing spends an instruction on an operator that shortening takes away, except as rule 1
     needs. README.md says what's shortened. The figures, the limits and rule 6 go by the shorter code.
 11. A script with nothing to shorten has exactly the listing, trace and figures that it would have
     without shortening.
 12. No text after a carriage return is silently taken as part of a comment.
+13. A script that's accepted with a `--stack` of 16 or less is accepted with any larger one, or none,
+    for the same reach and `--slots`. Whichever code it gets keeps rules 1 to 5 and 7.
 
 ## Other rules
 - A call may pass or return more values than the machine can reach. They stay on the stack, and a
@@ -75,6 +81,8 @@
 - Functions are fitted from the called to their callers. One that's only too high because of what it
   calls keeps its code if that fits once they're fitted. A fitted function may take the whole stack,
   whatever its callers then have to store.
+- Code that's within both limits takes no longer to compile for `--slots`. Refusing an ordinary script
+  takes seconds at most: a smaller stack is given up at the first function that needs too many slots.
 - Under `--stack`, a call that can lead back to its caller has nothing under its arguments.
 - In choosing between plans for a function that has to be fitted, the one with fewer slots wins,
   whatever its moves cost.

@@ -1,9 +1,9 @@
 // Takes a script through each stage, from its text to checked stack code.
 import ./assemble
 import ./check { Checked }
-import ./code { Program, Reach }
+import ./code { Program, Reach, Routine }
 import ./fitting
-import ./limits { Limits }
+import ./limits { Limits, StackLimit }
 import ./lower
 import ./parser
 import ./plan { Problem }
@@ -27,15 +27,27 @@ pub fn compile(script: Str, reach: Reach, limits: Limits = Limits {}) -> Checked
     assemble.assemble(function, search.best_plan(problem))
   })
 
+  // Only --slots can call for fitting them a second time.
+  unfitted: List<Routine>? = if limits.slots is none { none } else { copy routines }
   if limits.stack is some(height) { fitting.fit(edit routines, reach, height) }
 
-  checked = Checked.of(Program { reach, routines }) else panic("the planned code failed its check")
-  if limits.stack is some(height)
-      and not checked.needs.all(needs => needs.stack.is_within(height)) {
-    panic("the fitted code is too high")
+  var checked = check_code(Program { reach, routines }, limits.stack)
+  if (limits.slots, unfitted) is (some(most), some(original))
+      and not checked.needs.all(needs => needs.slots.is_within(most))
+      and fitting.for_smaller_stack(original, reach, limits.stack, most) is some(smaller) {
+    checked = check_code(Program { reach, routines: smaller }, limits.stack)
   }
 
   limits.refuse_too_many_slots(parsed, checked.needs)
+  checked
+}
+
+fn check_code(take program: Program, stack: StackLimit?) -> Checked {
+  checked = Checked.of(program) else panic("the planned code failed its check")
+  if stack is some(height) and not checked.needs.all(needs => needs.stack.is_within(height)) {
+    panic("the fitted code is too high")
+  }
+
   checked
 }
 

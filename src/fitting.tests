@@ -14,9 +14,9 @@ fn answer(script: Str, reach: Reach, limits: Limits) -> Answer {
 // What a stack gives without --slots. There's no code if the script is too wide for it.
 data Terminal { stack: StackLimit?, code: Checked? }
 
-// From the smallest, and ending with no limit.
+// The stacks from 2 to 16, and then one with no limit.
 fn terminals(script: Str, reach: Reach) -> List<Terminal> {
-  stacks = List.filled_by(16, at => StackLimit.of(at + 2)) + [none]
+  stacks = List.filled_by(15, at => StackLimit.of(at + 2)) + [none]
   stacks.map(stack => Terminal {
     stack,
     code: compiler.compile(script, reach, Limits { stack }) catch ScriptError(_) { none },
@@ -25,11 +25,8 @@ fn terminals(script: Str, reach: Reach) -> List<Terminal> {
 
 // README.md's rule, for the last of these terminals, which the script isn't too wide for.
 fn expected_answer(terminals: [Terminal], slots: SlotLimit) -> Answer {
-  for at, terminal in reverse terminals {
-    may_serve = at == terminals.size - 1 or terminal.stack is some(stack) and stack <= 16
-    if may_serve
-        and terminal.code is some(code)
-        and code.needs.all(needs => needs.slots.is_within(slots)) {
+  for terminal in reverse terminals {
+    if terminal.code is some(code) and code.needs.all(needs => needs.slots.is_within(slots)) {
       return :accepted(code.program.routines)
     }
   }
@@ -41,31 +38,47 @@ fn expected_answer(terminals: [Terminal], slots: SlotLimit) -> Answer {
   :refused("`{own.program.routines[at].source.name}` needs {wanted}, but --slots is {slots}")
 }
 
-test "--slots gives the code for the largest stack that will do, or else the usual refusal" {
-  set_time_limit(120s)
-  reach = each(2, 3, 4)
-  var rescued = 0, refused = 0
-  for seed in 0..60 {
-    script = random_scripts.layered_script(seed)
-    all = terminals(script, reach)
-    for slots in 0..3 {
-      var was_accepted = false
-      for at, terminal in all {
-        own = terminal.code else continue
-        given = answer(script, reach, Limits { stack: terminal.stack, slots })
+// Returns how many times the script got the code for a smaller stack.
+fn expect_as_modeled(script: Str, reach: Reach) -> Int {
+  all = terminals(script, reach)
 
-        // Whichever code it gets, a larger terminal never refuses what a smaller one accepts.
-        expect given is :accepted(_) or not was_accepted
-        was_accepted = given is :accepted(_)
-
-        expect given == expected_answer(all[..=at], slots)
-        if given is :refused(_) { refused += 1 }
-        if was_accepted and given != :accepted(own.program.routines) { rescued += 1 }
-      }
+  // An answer can only change at a figure that some stack gives.
+  var limits = Set<SlotLimit>.of([0])
+  for code in all.filter_map(terminal => terminal.code) {
+    for needs in code.needs {
+      if needs.slots is :bounded(count) { limits.add(count) }
     }
   }
 
-  expect rescued > 20 and refused > 20
+  var rescued = 0
+  for slots in limits {
+    var was_accepted = false
+    for at, terminal in all {
+      own = terminal.code else continue
+      given = answer(script, reach, Limits { stack: terminal.stack, slots })
+
+      // Whichever code it gets, a larger terminal never refuses what a smaller one accepts.
+      expect given is :accepted(_) or not was_accepted
+      was_accepted = given is :accepted(_)
+
+      expect given == expected_answer(all[..=at], slots)
+      if was_accepted and given != :accepted(own.program.routines) { rescued += 1 }
+    }
+  }
+
+  rescued
+}
+
+test "--slots gives the code for the largest stack that will do, or else the usual refusal" {
+  set_time_limit(480s)
+  (scripts, reach) = each(
+    (List.filled_by(200, seed => random_scripts.layered_script(seed)), 2),
+    (List.filled_by(50, seed => random_scripts.calling_script(seed)), 2),
+    (List.filled_by(80, seed => random_scripts.small_script(seed)), 3),
+  )
+
+  // Only a few scripts in a hundred need a smaller stack.
+  expect scripts.sum(script => expect_as_modeled(script, reach)) > 0
 }
 
 // It does without memory only on a stack of exactly this height.

@@ -53,6 +53,9 @@ pub data Function {
   blocks: List<Block>,
 }
 
+// The smallest stack that can hold its arguments, and also its results.
+pub fn Function.width(self) -> Size { max(@parameter_count, @result_count) }
+
 pub fn Operand.name(self, variable_names: [Text]) -> Text {
   match self {
     :variable(variable) => variable_names[variable]

@@ -109,19 +109,22 @@ pub fn calling_script(seed: Int) -> Text {
   text
 }
 
-// A few short formulas, in any order, each of which may call those that were made before it.
+// A few short formulas, in any order, each of which calls one that was made before it. They often
+// have arguments that they don't use, so fitting one may leave more room for its caller.
 pub fn layered_script(seed: Int) -> Text {
   var writer = Writer { rng: random.new(seed) }
-  var functions = List.filled_by(writer.rng.between(2, 4), at => {
-    count = writer.rng.between(1, 4)
+  var functions = List.filled_by(writer.rng.between(2, 3), at => {
+    count = writer.rng.between(2, 5)
     writer.variables = writer.fresh_names(count)
+    parameters = writer.variables.join(", ")
+    writer.variables = writer.rng.sample(writer.variables, writer.rng.between(1, count))
     first = writer.expression(1)
     second = writer.call(1, 0) else writer.expression(2)
     writer.callees.push(
       Callee { name: "f{at}", parameter_count: count, result_count: 1, depth_at: none }
     )
 
-    "fn f{at}({writer.variables.join(", ")}) \{ return {first} - {second} }\n"
+    "fn f{at}({parameters}) \{ return {first} - {second} }\n"
   })
 
   writer.rng.shuffle(edit functions)
