@@ -237,6 +237,22 @@ test "no --stack counts as larger than any" with scenarios {
   })
 }
 
+test "a value isn't stored for a variable that isn't read" with scenarios {
+  script = "fn f(food, tip) \{ let total, old_tip = food + 50, tip  return total }\n"
+  with_tool(() => {
+    expect run_command("needs - --stack 2 --slots 0", input: script)
+      == printed(["f stack 2 slots 0 calls 1"])
+  })
+}
+
+test "an operator whose answer isn't read can still stop a fitted run" with scenarios {
+  script = "fn f(food, guests) \{ let total, share = food + 50, food / guests  return total }\n"
+  with_tool(() => {
+    expect run_command("run - f 900 0 --stack 2", input: script)
+      == refused(3, "<stdin>:1:57: division by zero")
+  })
+}
+
 test "a script may assign more values at once than the stack holds" with scenarios {
   script = """
     fn rotate(n) \{
