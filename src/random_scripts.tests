@@ -58,6 +58,31 @@ pub fn small_script(seed: Int) -> Text {
   "fn f({parameters}) \{\n{body}return {writer.expressions(writer.result_count, 2)}\n}\n"
 }
 
+// Has a `small_script` copy its parameters to variables that aren't read: alone, along with other
+// values, and by way of one another.
+pub fn with_unread_variables(script: Str, seed: Int) -> Text {
+  var rng = random.new(seed), text = ""
+  lines = script.lines()
+  for at, line in lines {
+    value = "v{rng.below(lines[0].count(",") + 1)}"
+    if at > 0 and not line.starts_with("}") {
+      text += match rng.below(3) {
+        0 => "let u{at} = {value}\n"
+        1 => "let u{at} = {value}  let w{at}, x{at} = u{at}, 7\n"
+        else => ""
+      }
+    }
+
+    if line.strip_prefix("let ") is some(rest) and rest.has(',') {
+      text += "let y{at}, {rest.replace(" = ", " = {value}, ")}\n"
+    } else {
+      text += "{line}\n"
+    }
+  }
+
+  text
+}
+
 // One function whose expressions are mostly plain values and negations, so that it's the order of
 // its values that strains the reach, and not the room that it takes to work them out.
 pub fn plain_script(seed: Int) -> Text {
