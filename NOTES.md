@@ -6,6 +6,9 @@
   product counts as the number 0, but what could stop the run is still worked out, and then dropped.
 - Should `1 / 0`, or numbers whose answer doesn't fit, be a mistake in the script? For now the
   operator stays in the code, and stops only a run that gets to it, as rule 1 says.
+- Should variables that a loop only passes among themselves count as unread, as in
+  `while n { a, b, n = b, a, n - 1 }  return 0`? The next time round does read them, so for now rule 14
+  leaves such a function as it is, and it may store them, unless it also has an unread assignment.
 
 ## Rules that must always hold
 1. The stack code gives me the same numbers as my source. If the source would overflow or divide by
@@ -41,6 +44,10 @@
 12. No text after a carriage return is silently taken as part of a comment.
 13. A script that's accepted with a `--stack` of 16 or less is accepted with any larger one, or none,
     for the same reach and `--slots`. Whichever code it gets keeps rules 1 to 5 and 7.
+14. Assigning a value to a variable that isn't read afterward is no reason to store that value. Its
+    operators and calls still run, in order, and can still stop the run. This rule changes no function
+    that has no such assignment, except that under `--stack` a caller is fitted around its callees'
+    code, as rules 7 and 8 need.
 
 ## Other rules
 - A call may pass or return more values than the machine can reach. They stay on the stack, and a
@@ -52,6 +59,9 @@
   mistake of one inside a comment is reported at that comment's first, and is a mistake in the grammar.
 - Operators and calls that aren't shortened away run in the order that they're written, even if
   their value isn't used. Only the order of the operands on the stack is the compiler's to pick.
+- In a function that assigns a variable and doesn't read it, a variable also counts as unread if its
+  value only ever goes to others that are. The function is planned as if those assignments weren't
+  there. Rarely, the plan that's found then has more slots than one that made them.
 - In something that's multiplied by 0, these count as able to stop the run, whatever their operands
   could really be: a call, `+`, `-` and `*`, a `/` or `%` by anything but a number other than 0, and
   a `/` by -1. They stay, with their operands. If one is in a later part of an `and` or `or`, so does

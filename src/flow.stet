@@ -50,6 +50,7 @@ pub data Function {
   parameter_count: Size,
   result_count: Size,
   variable_names: List<Text>,
+  declared: Set<Variable>,  // the script's own variables, as opposed to intermediate values
   blocks: List<Block>,
 }
 

@@ -158,6 +158,17 @@ test "slots and assignments are shown" {
   expect listing.contains("; d = b              [a d]  m0:c\n")
 }
 
+test "an assignment's row leaves out the variables that aren't read" {
+  script = "fn f(a, b) \{ let c, unread = -a, a / b  b = c  return c }"
+  listing = listing_of(compiler.compile(script, 4).program, script)
+  expect listing.contains("; c = (-a) ") and listing.count(" = ") == 1 and listing.contains(" div ")
+}
+
+test "a dropped `and` still has its rows, since the script doesn't assign it" {
+  script = "fn f(a, b) \{ return (a and 7 / b) * 0 }"
+  expect listing_of(compiler.compile(script, 4).program, script).count("; and$3 = ") == 2
+}
+
 test "two calls' results have different names, and no label has a function's name" {
   script = "fn end1(n) \{ if n \{ n = end1(n - 1) + end1(0) }  return n }"
   program = compiler.compile(script, 4).program

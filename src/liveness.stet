@@ -22,8 +22,9 @@ data BlockLiveness {
 
 pub type Liveness { blocks: List<BlockLiveness> }
 
-pub fn Liveness.of(function: flow.Function) -> Liveness {
-  var blocks = function.blocks.map(block => analyze(block, Map()))
+// With `skips_unread`, an assignment doesn't read the values whose targets are unused.
+pub fn Liveness.of(function: flow.Function, skips_unread: Bool = false) -> Liveness {
+  var blocks = function.blocks.map(block => analyze(block, Map(), skips_unread))
 
   // Each pass can only add variables or bring their uses closer, so this settles.
   var is_settled = false
@@ -41,7 +42,7 @@ pub fn Liveness.of(function: flow.Function) -> Liveness {
       }
 
       if at_end != blocks[index].at_end {
-        blocks[index] = analyze(block, at_end)
+        blocks[index] = analyze(block, at_end, skips_unread)
         is_settled = false
       }
     }
@@ -50,7 +51,7 @@ pub fn Liveness.of(function: flow.Function) -> Liveness {
   Liveness { blocks }
 }
 
-fn analyze(block: Block, take at_end: Distances) -> BlockLiveness {
+fn analyze(block: Block, take at_end: Distances, skips_unread: Bool) -> BlockLiveness {
   var live = Distances(), endings = List<Endings>(), reads = Map<Variable, List<Size>>()
   for variable, distance in at_end { live[variable] = block.steps.size + distance }
 
@@ -60,8 +61,9 @@ fn analyze(block: Block, take at_end: Distances) -> BlockLiveness {
       if live.swap_remove(target) is none { unused.push(target) }
     }
 
-    for operand in step.operands {
+    for at, operand in step.operands {
       :variable(variable) = operand else continue
+      if skips_unread and step.action is :assign and unused.has(step.targets[at]) { continue }
       if not live.has(variable) { last_uses.push(variable) }
       live[variable] = index
       reads.get_or_insert(variable, []).push(index)

@@ -18,6 +18,7 @@ data Loop { test: Size, breaks: List<Exit> = [] }
 type Builder {
   signatures: read Map<Text, Signature>,
   variable_names: List<Text> = [],
+  declared: Set<Variable> = Set(),
   scope: Map<Text, Variable> = Map(),
   loops: List<Loop> = [],
   blocks: List<Block> = [Block { role: :entry, loop_depth: 0 }],
@@ -52,6 +53,7 @@ fn lower_function(function: syntax.Function, signatures: Map<Text, Signature>) -
     parameter_count: function.parameters.size,
     result_count: function.result_count,
     variable_names: builder.variable_names,
+    declared: builder.declared,
     blocks: builder.blocks,
   }
 }
@@ -79,6 +81,7 @@ fn Builder.declare(edit self, names: [Name], variables: [Variable]) {
   for index, name in names {
     if @scope.has(name.text) { fail misuse(name, "is already declared") }
     @scope[name.text] = variables[index]
+    @declared.add(variables[index])
   }
 }
 

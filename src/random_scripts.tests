@@ -145,9 +145,12 @@ pub fn layered_script(seed: Int) -> Text {
     writer.variables = writer.rng.sample(writer.variables, writer.rng.between(1, count))
     first = writer.expression(1)
     second = writer.call(1, 0) else writer.expression(2)
-    writer.callees.push(
-      Callee { name: "f{at}", parameter_count: count, result_count: 1, depth_at: none }
-    )
+    writer.callees.push(Callee {
+      name: "f{at}",
+      parameter_count: count,
+      result_count: 1,
+      depth_at: none,
+    })
 
     "fn f{at}({parameters}) \{ return {first} - {second} }\n"
   })

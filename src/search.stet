@@ -5,6 +5,7 @@ import ./flow { Position, Variable }
 import ./plan { Choices, Plan, Problem, Tweak }
 import ./shuffle { Arrangement }
 import ./slots { Slots }
+import ./unread { Trimmed }
 
 // A search stops once its plans have this many steps and cells in all. That's a
 // fraction of a second, and a function of a hundred steps rarely needs it all.
@@ -20,6 +21,11 @@ type Rank = (Int, Int)
 type Search { problem: read Problem, choices: Choices, best: Plan, rank: Rank, effort: Int }
 
 pub fn best_plan(problem: Problem) -> Plan {
+  trimmed = Trimmed.of(problem.function, problem.liveness) else return best_as_given(problem)
+  trimmed.restored(best_as_given(Problem(trimmed.function, problem.reach, problem.room)))
+}
+
+fn best_as_given(problem: Problem) -> Plan {
   plan = searched(problem)
   if not plan.uses_memory() { return plan }
 

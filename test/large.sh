@@ -34,6 +34,15 @@ expect_needs() {
   expect_same "$expected" "$("$PROGRAM" needs script "$@" | tail -n 1)"
 }
 
+# Checks the message of a refusal, with the options that follow it.
+expect_refusal() {
+  expected=$1
+  shift
+  code=0
+  "$PROGRAM" needs script "$@" 2> error || code=$?
+  expect_same "1 $expected" "$code $(cat error)"
+}
+
 { echo 'fn f(a) { return a'; repeat 100000 '+ a'; echo '}'; } | expect_result 100001
 
 { echo 'fn f(a) {'; repeat 20000 'if a == @ { a = a + 1 }'; echo 'return a }'; } | expect_result 20001
@@ -73,6 +82,13 @@ expect_needs 'f stack 1 slots 0 calls 1'
   echo 'return first * 1000000'; repeat 1000 '+ v@'; echo '}'
 } | expect_result 1500499
 
+# A value is handed on through 20,000 variables and as many loops, and never read.
+{
+  echo 'fn f(a) { let v0 = a'
+  awk 'BEGIN { for (n = 1; n <= 20000; n++) print "let v" n " = v" n - 1 " while a < 2 { a = a + 1 }" }'
+  echo 'return a }'
+} | expect_result 2
+
 # Each of 5,000 functions calls the one before it twice, so there are far too many paths to follow.
 chain() {
   awk 'BEGIN { for (n = 1; n <= 5000; n++) print "fn g" n "(a) { return g" n - 1 "(a) + g" n - 1 "(a) }" }'
@@ -81,6 +97,9 @@ chain() {
 { echo 'fn g0(a) { return a }'; chain; } > script
 expect_needs 'g5000 stack 5001 slots 0 calls 5001'
 expect_needs 'g5000 stack 2 slots 9998 calls 5001' --stack 2
+
+# Nearly all of them have to be fitted to each smaller stack before the script can be refused.
+expect_refusal 'stacker: script:5001:1: `g5000` needs 9,970 slots, but --slots is 9969' --stack 16 --slots 9969
 
 # Now they can all lead to one another.
 { echo 'fn g0(a) { return g5000(a) }'; chain; } > script
