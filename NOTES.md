@@ -1,11 +1,6 @@
 # Notes
 
 ## Open questions
-- Should multiplying by 0 also switch off an error? "Anything times 0 is the number 0" clashes with
-  rule 1 in `a / b * 0`, `(a + b) * 0` and `f(a) * 0`. For now rule 1 wins: there's no `mul`, and the
-  product counts as the number 0, but what could stop the run is still worked out, and then dropped.
-- Should `1 / 0`, or numbers whose answer doesn't fit, be a mistake in the script? For now the
-  operator stays in the code, and stops only a run that gets to it, as rule 1 says.
 - Should variables that a loop only passes among themselves count as unread, as in
   `while n { a, b, n = b, a, n - 1 }  return 0`? The next time round does read them, so for now rule 14
   leaves such a function as it is, and it may store them, unless it also has an unread assignment.
@@ -62,6 +57,9 @@
 - In a function that assigns a variable and doesn't read it, a variable also counts as unread if its
   value only ever goes to others that are. The function is planned as if those assignments weren't
   there. Rarely, the plan that's found then has more slots than one that made them.
+- Times 0 doesn't switch off an error, as in `a / b * 0`, `(a + b) * 0` or `f(a) * 0`. `1 / 0`, or
+  numbers whose answer doesn't fit, isn't a mistake in the script, and stops only a run that gets to it.
+- A shortened script is judged by its short form, even if the long form would need fewer slots.
 - In something that's multiplied by 0, these count as able to stop the run, whatever their operands
   could really be: a call, `+`, `-` and `*`, a `/` or `%` by anything but a number other than 0, and
   a `/` by -1. They stay, with their operands. If one is in a later part of an `and` or `or`, so does
