@@ -19,6 +19,7 @@ pub fn refuse_hidden_text(text: [u8]) {
       if is_return_in_comment(text, earlier, at) { first_return is not none }
     }
 
+    // Nothing that's been passed is hidden.
     invariant every earlier in 0..at {
       every later in earlier..at { not hides(text, earlier, later) }
     }
