@@ -50,8 +50,8 @@
 - A value "would sink too deep" when the compiler finds no order that avoids it. Rule 6 says when
   it's sure to find one. Otherwise a function may use memory even though some cleverer order would
   do without.
-- Only LF or CR LF ends a line. Outside a comment, a carriage return by itself counts as a space. The
-  mistake of one inside a comment is reported at that comment's first, and is a mistake in the grammar.
+- Only LF or CR LF ends a line. Outside a comment, a carriage return by itself counts as a space.
+  Text after one in a comment is a mistake in the grammar, at that comment's first carriage return.
 - Operators and calls that aren't shortened away run in the order that they're written, even if
   their value isn't used. Only the order of the operands on the stack is the compiler's to pick.
 - In a function that assigns a variable and doesn't read it, a variable also counts as unread if its
