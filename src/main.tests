@@ -197,6 +197,8 @@ test "--stack fits recursion, and --slots judges the fitted code" with scenarios
     expect run_command("run - sum 100 --slots 0", input: sum) == printed(["5050"])
     expect run_command("run - sum 100 --slots 0 --stack 1000", input: sum)
       == refused(1, "<stdin>:1:1: `sum` needs unbounded slots, but --slots is 0")
+    expect run_command("needs - --stack 20 --slots 5", input: sum)
+      == refused(1, "<stdin>:1:1: `sum` needs unbounded slots, but --slots is 5")
   })
 }
 
@@ -245,6 +247,38 @@ test "a value isn't stored for a variable that isn't read" with scenarios {
   })
 }
 
+test "an assignment's row leaves out a variable that isn't read" with scenarios {
+  script = """
+    fn f(food, tip) \{
+      let total, old_tip = food + 50, tip
+      return total
+    }
+    """
+  with_tool(() => {
+    expect run_command("list - --stack 2", input: script) == printed([
+      "   1  f:                     [food _]",
+      "   2    drop                 [food]",
+      "   2    push 50              [food 50]",
+      "   2    add                  [(food+50)]",
+      "   2    ; total = (food+50)  [total]",
+      "   3    ret                  [total]",
+      "      ; 4 instructions, with 0 copies, 0 swaps, 0 stores, 0 loads",
+    ])
+  })
+}
+
+test "variables that a loop only swaps count as read, unless another assignment is unread"
+    with scenarios {
+  script = """
+    fn f(a, b, n) \{ while n \{ a, b, n = b, a, n - 1 }  return 0 }
+    fn g(a, b, n) \{ let c = 1  while n \{ a, b, n = b, a, n - 1 }  return 0 }
+    """
+  with_tool(() => {
+    expect run_command("needs - --stack 3", input: script)
+      == printed(["f stack 3 slots 1 calls 1", "g stack 3 slots 0 calls 1"])
+  })
+}
+
 test "an operator whose answer isn't read can still stop a fitted run" with scenarios {
   script = "fn f(food, guests) \{ let total, share = food + 50, food / guests  return total }\n"
   with_tool(() => {
@@ -266,6 +300,58 @@ test "a script may assign more values at once than the stack holds" with scenari
     """
   with_tool(() => {
     expect run_command("run - rotate 4 --stack 2", input: script) == printed(["568"])
+  })
+}
+
+test "a fitted assignment's targets take over the slots of its values" with scenarios {
+  script = "fn f(x) \{ let a, b, c = x + 1, x + 2, x + 3  return a - b - c }\n"
+  with_tool(() => {
+    expect run_command("list - --stack 2", input: script) == printed([
+      "   1  f:                     [x]",
+      "   1    store m0             []  m0:x",
+      "   1    load m0              [x]  m0:x",
+      "   1    push 1               [x 1]  m0:x",
+      "   1    add                  [(x+1)]  m0:x",
+      "   1    store m1             []  m0:x m1:(x+1)",
+      "   1    load m0              [x]  m0:x m1:(x+1)",
+      "   1    push 2               [x 2]  m0:x m1:(x+1)",
+      "   1    add                  [(x+2)]  m0:x m1:(x+1)",
+      "   1    store m2             []  m0:x m1:(x+1) m2:(x+2)",
+      "   1    load m0              [x]  m0:x m1:(x+1) m2:(x+2)",
+      "   1    push 3               [x 3]  m0:x m1:(x+1) m2:(x+2)",
+      "   1    add                  [(x+3)]  m1:(x+1) m2:(x+2)",
+      "   1    load m1              [(x+3) (x+1)]  m1:(x+1) m2:(x+2)",
+      "   1    store m0             [(x+3)]  m0:(x+1) m1:(x+1) m2:(x+2)",
+      "   1    load m2              [(x+3) (x+2)]  m0:(x+1) m1:(x+1) m2:(x+2)",
+      "   1    ; a, b, c = (x+1), (x+2), (x+3) [c b]  m0:a",
+      "   1    swap 2               [b c]  m0:a",
+      "   1    store m1             [b]  m0:a m1:c",
+      "   1    load m0              [b a]  m0:a m1:c",
+      "   1    swap 2               [a b]  m0:a m1:c",
+      "   1    sub                  [(a-b)]  m1:c",
+      "   1    load m1              [(a-b) c]  m1:c",
+      "   1    sub                  [((a-b)-c)]",
+      "   1    ret                  [((a-b)-c)]",
+      "      ; 23 instructions, with 0 copies, 2 swaps, 5 stores, 7 loads",
+    ])
+  })
+}
+
+test "every kind of statement runs on the smallest terminal" with scenarios {
+  script = """
+    fn stamps(visits, goal) \{
+      let got, free = 0, 0
+      while 1 \{
+        if visits == 0 \{ break }
+        visits = visits - 1
+        if visits % 5 == 0 \{ continue } else if visits % 2 \{ got = got + 2 } else \{ got = got + 1 }
+        if got >= goal \{ got, free = got - goal, free + 1 }
+      }
+      return free, got
+    }
+    """
+  with_tool(() => {
+    expect run_command("run - stamps 12 5 --reach 2 --stack 2", input: script) == printed(["2 4"])
   })
 }
 
@@ -352,6 +438,8 @@ test "a run that stops exits with 3, and says where" with scenarios {
       == refused(3, "<stdin>:1:22: the result doesn't fit in 64 bits")
     expect run_command("run - f --max-calls 50", input: "fn f() \{ return f() }")
       == refused(3, "<stdin>:1:17: calls are nested more than 50 deep (see --max-calls)")
+    expect run_command("run - sum 3 --max-calls 3", input: sum)
+      == refused(3, "<stdin>:3:14: calls are nested more than 3 deep (see --max-calls)")
   })
 }
 
@@ -514,5 +602,27 @@ test "a mistake is reported even if it's multiplied by 0" with scenarios {
   with_tool(() => {
     expect run_command("list -", input: script)
       == refused(1, "<stdin>:2:17: `tipp` isn't declared here")
+  })
+}
+
+test "the first mistake is reported, even in a part that can never run" with scenarios {
+  script = """
+    fn pair(a) \{ return a, a }
+    fn f(a) \{
+      if 0 and pair(a) * 0 \{ return tax }
+      return a
+    }
+    """
+  with_tool(() => {
+    expect run_command("list -", input: script)
+      == refused(1, "<stdin>:3:12: `pair` returns 2 values, not 1")
+  })
+}
+
+test "a division stops the run even if it's multiplied by 0" with scenarios {
+  script = "fn f(food, guests) \{\n  return food + food / guests * 0\n}\n"
+  with_tool(() => {
+    expect run_command("run - f 900 0", input: script)
+      == refused(3, "<stdin>:2:22: division by zero")
   })
 }
