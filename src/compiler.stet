@@ -1,7 +1,7 @@
 // Takes a script through each stage, from its text to checked stack code.
 import ./assemble
 import ./check { Checked }
-import ./code { Program, Reach, Routine }
+import ./code { Program, Reach }
 import ./fitting
 import ./limits { Limits, StackLimit }
 import ./lower
@@ -22,22 +22,12 @@ pub fn compile(script: Str, reach: Reach, limits: Limits = Limits {}) -> Checked
   sources = lower.lower(parsed)
   limits.refuse_too_wide(parsed)
 
-  var routines = sources.map(function => {
-    problem = Problem(function, reach)
-    assemble.assemble(function, search.best_plan(problem))
+  routines = sources.map(source => {
+    assemble.assemble(source, search.best_plan(Problem(source, reach)))
   })
 
-  // Only --slots can call for fitting them a second time.
-  unfitted: List<Routine>? = if limits.slots is none { none } else { copy routines }
-  if limits.stack is some(height) { fitting.fit(edit routines, reach, height) }
-
-  var checked = check_code(Program { reach, routines }, limits.stack)
-  if (limits.slots, unfitted) is (some(most), some(original))
-      and not checked.needs.all(needs => needs.slots.is_within(most))
-      and fitting.for_smaller_stack(original, reach, limits.stack, most) is some(smaller) {
-    checked = check_code(Program { reach, routines: smaller }, limits.stack)
-  }
-
+  fitted = fitting.fit(routines, reach, limits)
+  checked = check_code(Program { reach, routines: fitted }, limits.stack)
   limits.refuse_too_many_slots(parsed, checked.needs)
   checked
 }

@@ -1,5 +1,5 @@
 import random
-import ./code { Instruction }
+import ./code { Instruction, Routine }
 import ./flow { Position, Variable }
 import ./interpreter { Stopped }
 import ./limits { StackLimit }

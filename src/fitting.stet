@@ -1,105 +1,122 @@
-// Plans again the functions that would pile values higher than the terminal's stack holds.
+// Plans again the functions that would pile values higher than the terminal's stack holds. If the
+// script then needs too many slots, it's fitted to smaller stacks, whose code may need fewer.
 import graph
 import ./assemble
 import ./code { Reach, Routine }
-import ./limits { SlotLimit, StackLimit }
+import ./limits { Limits, SlotLimit, StackLimit }
 import ./needs { Figure, Resource }
 import ./plan { Problem, Room }
 import ./search
+import ./flow
 
 // The largest stack that's tried for a script that needs too many slots.
 const max_smaller_stack = 16
 
-// Leaves the code that already fits as it is. No routine may take or return more than `height`
-// values.
-pub fn fit(edit routines: List<Routine>, reach: Reach, height: Int) {
-  claim routines.map(routine => routine.source) == (old routines).map(routine => routine.source)
+// Returns code that's within the limit on the stack, and within the one on slots if any is found.
+// No routine may take or return more values than the stack holds.
+pub fn fit(take unfitted: List<Routine>, reach: Reach, limits: Limits) -> List<Routine> {
+  claim sources(result) == sources(old unfitted)
 
-  // The called come first, so that their callers know how much room to make.
-  var figures = List<Figure?>.filled(routines.size, none)
-  for group in needs.call_groups(routines) {
-    fit_group(edit routines, group, reach, height, edit figures)
-  }
+  max_slots = limits.slots else return for_stack(unfitted, reach, limits.stack)
+  fitted = for_stack(unfitted, reach, limits.stack)
+  if needs.measure(fitted).all(needs => needs.slots.is_within(max_slots)) { return fitted }
+
+  // If no smaller stack will do either, the script is refused with the figures of this code.
+  for_smaller_stack(unfitted, reach, limits.stack, max_slots) else fitted
 }
 
-// Returns what `fit` makes of the routines for the largest stack below `stack` on which none needs
-// more than `max_slots`, if there is one.
-pub fn for_smaller_stack(
+spec fn sources(routines: [Routine]) -> [flow.Function] { routines.map(routine => routine.source) }
+
+fn for_stack(take unfitted: List<Routine>, reach: Reach, stack: StackLimit?) -> List<Routine> {
+  claim sources(result) == sources(old unfitted)
+
+  height = stack else return unfitted
+  groups = needs.call_groups(unfitted)
+  :fitted(routines) = Fitter(unfitted, reach, height).fit(groups, max_slots: none)
+    else panic("any number of slots will do")
+  routines
+}
+
+// Returns the code for the largest stack below `stack` on which no routine needs more than
+// `max_slots`, if there is one.
+fn for_smaller_stack(
   unfitted: [Routine],
   reach: Reach,
   stack: StackLimit?,
   max_slots: SlotLimit,
 ) -> List<Routine>? {
-  claim if result is some(routines) {
-    routines.map(routine => routine.source) == unfitted.map(routine => routine.source)
-  }
+  claim if result is some(routines) { sources(routines) == sources(unfitted) }
 
   var groups = needs.call_groups(unfitted)
   for height in reverse 2..=max_smaller_stack {
     is_smaller = stack is none or stack is some(given) and height < given
     if not is_smaller or unfitted.any(routine => routine.source.width() > height) { continue }
-    var routines = copy unfitted
-    over = fit_until_over(edit routines, groups, reach, height, max_slots) else return routines
-
-    // What's over on one stack is likely to be on the next, so it and all that it calls go first.
-    suspects = graph.reachable([over], at => unfitted[at].callees())
-    groups.sort_by(group => not suspects.has(group[0]))
-  }
-
-  none
-}
-
-// Fits the groups in turn. If a routine then needs too many slots, stops there and returns it.
-fn fit_until_over(
-  edit routines: List<Routine>,
-  groups: [List<Int>],
-  reach: Reach,
-  height: Int,
-  max_slots: SlotLimit,
-) -> Int? {
-  claim routines.map(routine => routine.source) == (old routines).map(routine => routine.source)
-
-  var figures = List<Figure?>.filled(routines.size, none), slot_figures = copy figures
-  for group in groups {
-    fit_group(edit routines, group, reach, height, edit figures)
-    slots = Resource.slots.figure(routines, group, slot_figures)
-    if not slots.is_within(max_slots) { return group[0] }
-    for member in group { slot_figures[member] = slots }
-  }
-
-  none
-}
-
-// `figures` has the stack figures of the other groups that this one calls, and gets its own.
-fn fit_group(
-  edit routines: List<Routine>,
-  group: [Int],
-  reach: Reach,
-  height: Int,
-  edit figures: [Figure?],
-) {
-  claim routines.map(routine => routine.source) == (old routines).map(routine => routine.source)
-
-  for member in group {
-    if Resource.stack.figure(routines, [member], figures).is_within(height) { continue }
-    routines[member] = refitted(routines[member], reach, height, figures)
-  }
-
-  figure = Resource.stack.figure(routines, group, figures)
-  for member in group { figures[member] = figure }
-}
-
-fn refitted(routine: Routine, reach: Reach, height: Int, figures: [Figure?]) -> Routine {
-  claim result.source == routine.source
-
-  var room = Room { height }
-  for callee in routine.callees() {
-    room.callees[callee] = match figures[callee] {
-      some(:bounded(most)) => most
-      some(:unbounded) => panic("the callee has been fitted")
-      none => height  // It's recursive, so anything that's left under it would pile up.
+    match Fitter(copy unfitted, reach, height).fit(groups, max_slots) {
+      :fitted(routines) => return routines
+      :too_many_slots(culprit) => {
+        // It's likely to be over on the next stack too, so it and all that it calls go first.
+        suspects = graph.reachable([culprit], at => unfitted[at].callees())
+        groups.sort_by(group => not suspects.has(group[0]))
+      }
     }
   }
 
-  assemble.assemble(routine.source, search.best_plan(Problem(routine.source, reach, room)))
+  none
+}
+
+// A script that's being fitted to a stack of `height` values. A routine has no figures until its
+// group has been fitted.
+type Fitter {
+  routines: List<Routine>,
+  reach: Reach,
+  height: Int,
+  stack_figures: List<Figure?>,
+  slot_figures: List<Figure?>,
+}
+
+type Outcome = fitted(List<Routine>) | too_many_slots(routine: Int)
+
+fn Fitter.new(take routines: List<Routine>, reach: Reach, height: Int) -> Fitter {
+  unknown = List<Figure?>.filled(routines.size, none)
+  Fitter { routines, reach, height, stack_figures: unknown, slot_figures: unknown }
+}
+
+// Fits the groups in turn, and gives up at the first that needs more than `max_slots`. The called
+// have to come first, so that their callers know how much room to make.
+fn Fitter.fit(take self, groups: [List<Int>], max_slots: SlotLimit?) -> Outcome {
+  claim if result is :fitted(routines) { sources(routines) == sources(old @routines) }
+
+  for group in groups {
+    for member in group { @fit_routine(member) }
+    _ = Resource.stack.record(@routines, group, edit @stack_figures)
+    if max_slots is some(most)
+        and not Resource.slots.record(@routines, group, edit @slot_figures).is_within(most) {
+      return :too_many_slots(group[0])
+    }
+  }
+
+  :fitted(@routines)
+}
+
+// Leaves code that already fits as it is.
+fn Fitter.fit_routine(edit self, at: Int) {
+  claim sources(@routines) == sources(old @routines)
+
+  if Resource.stack.figure(@routines, [at], @stack_figures).is_within(@height) { return }
+  source = @routines[at].source
+  plan = search.best_plan(Problem(source, @reach, @room_for(@routines[at])))
+  @routines[at] = assemble.assemble(source, plan)
+}
+
+fn Fitter.room_for(self, routine: Routine) -> Room {
+  var room = Room { height: @height }
+  for callee in routine.callees() {
+    room.callees[callee] = match @stack_figures[callee] {
+      some(:bounded(most)) => most
+      some(:unbounded) => panic("the callee has been fitted")
+      none => @height  // It's recursive, so anything that's left under it would pile up.
+    }
+  }
+
+  room
 }

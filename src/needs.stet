@@ -58,12 +58,15 @@ pub fn call_groups(routines: [Routine]) -> List<List<Int>> {
 
 fn figures(resource: Resource, routines: [Routine], groups: [List<Int>]) -> List<Figure> {
   var known = List<Figure?>.filled(routines.size, none)
-  for group in groups {
-    figure = resource.figure(routines, group, known)
-    for member in group { known[member] = figure }
-  }
-
+  for group in groups { _ = resource.record(routines, group, edit known) }
   known.map(figure => figure else panic("each routine is in a group"))
+}
+
+// Returns a group's figure, and adds it to `known` for each of its members.
+pub fn Resource.record(self, routines: [Routine], group: [Int], edit known: [Figure?]) -> Figure {
+  figure = @figure(routines, group, known)
+  for member in group { known[member] = figure }
+  figure
 }
 
 // Returns the figure that a group's members share, since each can get to the others. `known` has
