@@ -6,7 +6,7 @@ import ./fitting
 import ./limits { Limits, StackLimit }
 import ./lower
 import ./parser
-import ./plan { Problem }
+import ./problem { Problem }
 import ./search
 
 pub fn compile(script: Str, reach: Reach, limits: Limits = Limits {}) -> Checked {

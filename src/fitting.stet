@@ -5,7 +5,7 @@ import ./assemble
 import ./code { Reach, Routine }
 import ./limits { Limits, SlotLimit, StackLimit }
 import ./needs { Figure, Resource }
-import ./plan { Problem, Room }
+import ./problem { Problem, Room }
 import ./search
 import ./flow
 

@@ -1,8 +1,11 @@
 // Improves a function's plan by trial: it changes one choice, plans the function again, and keeps
 // the change if the plan is better. Every plan is right, so the search can stop anywhere.
+import ./choices { Choices, Tweak }
 import ./code { Reach }
 import ./flow { Position, Variable }
-import ./plan { Choices, Plan, Problem, Tweak }
+import ./plan { Plan }
+import ./planner { plan_for }
+import ./problem { Problem }
 import ./shuffle { Arrangement }
 import ./slots { Slots }
 import ./unread { Trimmed }
@@ -32,7 +35,7 @@ fn best_as_given(problem: Problem) -> Plan {
   // A search can settle on a store that another order would have avoided. The search for another
   // reach tries other orders, and the plan that it finds may do for this one too.
   var other_problem = Problem { ..problem, reach: Int.max_value() }
-  if problem.room is not none and Plan.of(other_problem, Choices {}.toggled(:tidy)).uses_memory() {
+  if problem.room is not none and plan_for(other_problem, Choices {}.toggled(:tidy)).uses_memory() {
     return plan  // No order can help, since there are more values than the stack holds.
   }
 
@@ -47,7 +50,7 @@ fn best_as_given(problem: Problem) -> Plan {
 }
 
 fn searched(problem: Problem) -> Plan {
-  first = Plan.of(problem, Choices {})
+  first = plan_for(problem, Choices {})
   var search = Search {
     problem,
     choices: Choices {},
@@ -174,7 +177,7 @@ fn Search.toggle(edit self, tweak: Tweak) {
 }
 
 fn Search.plan_with(edit self, choices: Choices) -> Plan {
-  plan = Plan.of(@problem, choices)
+  plan = plan_for(@problem, choices)
   @effort += size(plan)
   plan
 }

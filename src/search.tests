@@ -1,6 +1,7 @@
 import ./code { Move }
 import ./lower
 import ./parser
+import ./problem { Room }
 import ./random_scripts
 
 // The moves in each block of the script's first function.
@@ -49,7 +50,7 @@ test "the search makes random functions cheaper" {
   for seed in 0..20 {
     for function in lower.lower(parser.parse(random_scripts.script(seed, 4))) {
       problem = Problem(function, reach)
-      first += Plan.of(problem, Choices {}).cost(problem)
+      first += plan_for(problem, Choices {}).cost(problem)
       best += best_plan(problem).cost(problem)
     }
   }
@@ -60,8 +61,8 @@ test "the search makes random functions cheaper" {
 test "a function is fitted to its room by dropping junk if that's enough, and else by few slots" {
   script = "fn f(unused, a, b, c) \{ return (a + 1) * b + c }"
   functions = lower.lower(parser.parse(script))
-  expect Slots.of(best_plan(Problem(functions[0], 4, plan.Room { height: 4 }))).count == 0
+  expect Slots.of(best_plan(Problem(functions[0], 4, Room { height: 4 }))).count == 0
 
   crowded = lower.lower(parser.parse("fn f(a, b, c, d) \{ return (a + 1) * b + c - d }"))
-  expect Slots.of(best_plan(Problem(crowded[0], 4, plan.Room { height: 4 }))).count == 1
+  expect Slots.of(best_plan(Problem(crowded[0], 4, Room { height: 4 }))).count == 1
 }

@@ -1,14 +1,16 @@
 import random
 import ./assemble
 import ./check
-import ./code { Program }
+import ./choices { Tweak }
+import ./code { Program, Reach }
 import ./lower
 import ./parser
+import ./problem { Room }
 import ./random_scripts
 
 fn plan_of(script: Str, reach: Reach = 4) -> Plan {
   functions = lower.lower(parser.parse(script))
-  Plan.of(Problem(functions[0], reach), Choices {})
+  plan_for(Problem(functions[0], reach), Choices {})
 }
 
 // The moves in each block.
@@ -60,7 +62,7 @@ fn random_choices(edit rng: random.Rng, problem: Problem) -> Choices {
   for _, stagings in problem.stagings { tweaks.append(stagings.map(early => Tweak.stage(early))) }
 
   var choices = Choices { tweaks: Set.of(rng.sample(tweaks, rng.below(tweaks.size + 1))) }
-  for block, planned in Plan.of(problem, Choices {}).blocks {
+  for block, planned in plan_for(problem, Choices {}).blocks {
     if function.blocks[block].role is not :loop_test { continue }
     var start = copy planned.start
     rng.shuffle(edit start.stack)
@@ -78,7 +80,7 @@ test "any choices give code that passes the check" {
     functions = lower.lower(parser.parse(random_scripts.script(rng.below(1_000_000), seed % 8)))
     routines = functions.map(function => {
       problem = Problem(function, reach)
-      assemble.assemble(function, Plan.of(problem, random_choices(edit rng, problem)))
+      assemble.assemble(function, plan_for(problem, random_choices(edit rng, problem)))
     })
 
     expect check.is_right(Program { reach, routines })
@@ -87,7 +89,7 @@ test "any choices give code that passes the check" {
 
 test "a function uses no memory if nothing can sink too deep" (seed: Int) {
   for function in lower.lower(parser.parse(random_scripts.script(seed, 6))) {
-    plan = Plan.of(Problem(function, 1000), Choices {})
+    plan = plan_for(Problem(function, 1000), Choices {})
     expect plan.blocks.all(
       block => block.steps.all(step => not step.moves.any(move => move is :store(_)))
     )
@@ -123,7 +125,7 @@ test "any choices give code that passes the check and keeps within its room" {
     room = random_room(edit rng, functions, max(widest else 0, 2) + rng.below(2))
     routines = functions.map(function => {
       problem = Problem(function, reach, room)
-      assemble.assemble(function, Plan.of(problem, random_choices(edit rng, problem)))
+      assemble.assemble(function, plan_for(problem, random_choices(edit rng, problem)))
     })
 
     expect check.is_right(Program { reach, routines })

@@ -1,0 +1,135 @@
+// Plans one step: the moves that it needs, and how it leaves the values arranged.
+import ./assignments
+import ./choices { Choices }
+import ./code { Cell, holding }
+import ./flow { Position, Step, Variable }
+import ./liveness { Endings }
+import ./operands
+import ./plan { StepPlan, price }
+import ./problem { Problem }
+import ./shuffle { Arrangement, Shuffle }
+
+type StepPlanner {
+  problem: read Problem,
+  choices: read Choices,
+  position: Position,
+  step: read Step,
+  endings: read Endings,
+}
+
+pub fn plan_step(
+  problem: Problem,
+  choices: Choices,
+  position: Position,
+  take now: Arrangement,
+) -> StepPlan {
+  step = problem.function.blocks[position.block].steps[position.step]
+  endings = problem.liveness.endings(position)
+  StepPlanner { problem, choices, position, step, endings }.plan(problem.shuffle(now))
+}
+
+fn StepPlanner.plan(self, take shuffle: Shuffle) -> StepPlan {
+  cells = @step.operands.map(operand => Cell.value(operand))
+  if @choices.tweaks.has(:tidy) { shuffle.drop_junk() }
+  @park(edit shuffle, cells)
+  @stage(edit shuffle)
+  match @step.action {
+    :jump(_) => StepPlan { moves: shuffle.moves, after: shuffle.now }
+    :finish => {
+      shuffle.reshape(cells)
+      StepPlan { moves: shuffle.moves, after: shuffle.now }
+    }
+    :assign if @can_rename(shuffle.now) => @rename(shuffle)
+    :assign if @problem.room is not none => @assign_piecemeal(shuffle)
+    :binary(operator) if operator.mirrored() is not none => @compute_either_way(shuffle, cells)
+    else => @compute(shuffle, cells)
+  }
+}
+
+// Stores the parked variables that are within reach, unless they're about to be used.
+fn StepPlanner.park(self, edit shuffle: Shuffle, cells: [Cell]) {
+  while shuffle.now.stack[shuffle.floor()..].find_last_where(cell => {
+    cell.variable() is some(variable)
+      and @choices.tweaks.has(:park(variable))
+      and not shuffle.now.saved.has(variable)
+      and not cells.has(cell)
+  }) is some(at) {
+    shuffle.evict(shuffle.floor() + at)
+  }
+}
+
+// Brings up the operands of later steps that are to be staged here. They stay as ordinary cells,
+// which those steps will find in place.
+fn StepPlanner.stage(self, edit shuffle: Shuffle) {
+  stagings = @problem.stagings.get(@position) else return
+  for early in stagings {
+    max_under = shuffle.max_height - early.count
+    if not @choices.tweaks.has(:stage(early)) or max_under < 0 { continue }
+    consumer = @problem.function.blocks[@position.block].steps[early.consumer.step]
+    cells = consumer.operands[..early.count].map(operand => Cell.value(operand))
+    spent = @problem.liveness.endings(early.consumer).last_uses
+    operands.bring_up(edit shuffle, cells, spent, variable => @wait(variable), max_under)
+  }
+}
+
+fn StepPlanner.wait(self, variable: Variable) -> Int { @problem.liveness.wait(@position, variable) }
+
+// Brings the operands to the top, and replaces them with the step's targets.
+fn StepPlanner.compute(self, take shuffle: Shuffle, cells: [Cell]) -> StepPlan {
+  spent: [Variable] = if @choices.tweaks.has(:keep(@position)) { [] } else { @endings.last_uses }
+  max_under = @problem.max_under(@step)
+  operands.bring_up(edit shuffle, cells, spent, variable => @wait(variable), max_under)
+
+  var after = take shuffle.now
+  after.stack.truncate(after.stack.size - cells.size)
+  after.forget(@endings.last_uses)
+  for target in @step.targets {
+    after.stack.push(if @endings.unused.has(target) { :junk } else { holding(target) })
+  }
+
+  StepPlan { moves: shuffle.moves, after }
+}
+
+// Takes the two operands in the cheaper order, unless the choices ask for the other.
+fn StepPlanner.compute_either_way(self, take shuffle: Shuffle, cells: [Cell]) -> StepPlan {
+  straight = @compute(shuffle, cells)
+  mirrored = @compute(shuffle, cells.reversed())
+  is_cheaper = price(mirrored.moves) < price(straight.moves)
+  if is_cheaper != @choices.tweaks.has(:reorder(@position)) {
+    StepPlan { ..mirrored, is_mirrored: true }
+  } else {
+    straight
+  }
+}
+
+// An assignment needs no moves if each of its values is on the stack and is used for the last time.
+fn StepPlanner.can_rename(self, now: Arrangement) -> Bool {
+  @endings.last_uses.size == @step.operands.size
+    and @endings.last_uses.all(variable => now.stack.has(holding(variable)))
+}
+
+fn StepPlanner.rename(self, take shuffle: Shuffle) -> StepPlan {
+  places = @step.operands.map(operand => {
+    shuffle.now.stack.find(:value(operand)) else panic("`can_rename` found it")
+  })
+
+  var after = take shuffle.now
+  after.forget(@endings.last_uses)
+  for index, target in @step.targets {
+    if not @endings.unused.has(target) { after.stack[places[index]] = holding(target) }
+  }
+
+  StepPlan { moves: shuffle.moves, after }
+}
+
+fn StepPlanner.assign_piecemeal(self, take shuffle: Shuffle) -> StepPlan {
+  assignments.assign(
+    edit shuffle,
+    @step,
+    @endings,
+    @problem.function.variable_names.size,
+    variable => @problem.liveness.wait(@position.following(), variable),
+  )
+
+  StepPlan { moves: shuffle.moves, is_piecemeal: true, after: shuffle.now }
+}
