@@ -86,18 +86,9 @@ fn Assembler.write_block(edit self, block: Size, exit: Exit) {
   for at, step in steps {
     position = Position { block, step: at }
     planned = @plan.blocks[block].steps[at]
-    for planned_move in planned.moves {
-      move = @slots.move(planned_move)
+    for move in @slots.moves(planned.moves) {
       layout = layout.after(move)
-
-      // An assignment's target may have been given the slot that its value is already in.
-      if planned.is_piecemeal
-          and move is :store(slot)
-          and @lines.last()?.instruction == :move(:load(slot)) {
-        _ = @lines.pop()
-      } else {
-        @write(:move(move), layout, position, step.offset)
-      }
+      @write(:move(move), layout, position, step.offset)
     }
 
     instruction = instruction_for(step, planned, exit) else continue

@@ -1,10 +1,31 @@
-// Plans an assignment one value at a time, so that its values needn't all be on the stack at once.
-// The plan gives each target its name as it goes, but the code only renames them all at the end.
+// Plans an assignment without having all of its values on top of the stack at once: by renaming
+// them where they are, or piecemeal.
 import ./code { Cell, holding }
 import ./flow { Step, Variable }
 import ./liveness { Endings }
 import ./operands
-import ./shuffle { Shuffle }
+import ./plan { StepPlan }
+import ./shuffle { Arrangement, Shuffle }
+
+// An assignment needs no moves if each of its values is on the stack and is used for the last time.
+pub fn can_rename(now: Arrangement, step: Step, endings: Endings) -> Bool {
+  endings.last_uses.size == step.operands.size
+    and endings.last_uses.all(variable => now.stack.has(holding(variable)))
+}
+
+pub fn rename(take shuffle: Shuffle, step: Step, endings: Endings) -> StepPlan {
+  places = step.operands.map(operand => {
+    shuffle.now.stack.find(:value(operand)) else panic("`can_rename` found it")
+  })
+
+  var after = take shuffle.now
+  after.forget(endings.last_uses)
+  for index, target in step.targets {
+    if not endings.unused.has(target) { after.stack[places[index]] = holding(target) }
+  }
+
+  StepPlan { moves: shuffle.moves, after }
+}
 
 data Transfer { source: Cell, target: Variable }
 
@@ -14,20 +35,24 @@ type Assignment {
   spent: Set<Variable>,           // those whose old values aren't needed afterward
 }
 
-// Gives each of the step's targets a place on the stack or in memory. `spare` is a variable that
-// the function doesn't have, and `wait` says how long after the step a variable is next read.
-pub fn assign(
-  edit shuffle: Shuffle,
+// Gives the step's targets places on the stack or in memory, one at a time. The plan names each as
+// it goes, but the code only renames them all at the end. `spare` is a variable that the function
+// doesn't have, and `wait` says how long after the step a variable is next read.
+pub fn piecemeal(
+  take shuffle: Shuffle,
   step: Step,
   endings: Endings,
   spare: Variable,
   wait: fn(Variable) -> Int,
-) {
+) -> StepPlan {
   var assignment = Assignment.new(step, endings)
   shuffle.now.forget(assignment.spent.keys().filter(variable => not assignment.will_read(variable)))
   while not assignment.pending.is_empty() {
     assignment.transfer(edit shuffle, assignment.next(spare), wait)
   }
+
+  frees = assignment.frees(shuffle)
+  StepPlan { moves: shuffle.moves, frees, after: shuffle.now }
 }
 
 fn Assignment.new(step: Step, endings: Endings) -> Assignment {
@@ -91,4 +116,18 @@ fn Assignment.transfer(
   shuffle.now.forget(ending)
   shuffle.now.stack[shuffle.height() - depth] = holding(transfer.target)
   @reads.get_or_insert(source, 0) -= 1
+}
+
+// A spent value's slot is free after its last load, so that a target can take it over.
+fn Assignment.frees(self, finished: Shuffle) -> Map<Variable, Size> {
+  var frees = Map<Variable, Size>()
+  for variable in @spent {
+    if not finished.now.saved.has(variable) { frees[variable] = 0 }
+  }
+
+  for at, move in finished.moves {
+    if move is :load(variable) and frees.has(variable) { frees[variable] = at + 1 }
+  }
+
+  frees
 }

@@ -3,7 +3,6 @@ import ./code { Layout, Move, Reach }
 import ./check
 import ./flow { Operand }
 import ./samples { cells }
-import ./shuffle { Arrangement }
 
 // Plans `targets = sources`, and expects its moves to leave each value where the plan says. Only
 // the variables in `live` are read afterward. Those that aren't on the stack start in their slots.
@@ -26,17 +25,18 @@ fn moves(
   var now = Arrangement { stack, saved: Set.of(read + survivors) }
   now.saved.retain(variable => not stack.has(holding(variable)))
   now.forget(letters.filter(variable => not read.has(variable) and not survivors.has(variable)))
-  var layout = layout_of(now), shuffle = Shuffle { reach, max_height, now }
-  assign(edit shuffle, step, endings, letters.size, variable => variable)
-  for move in shuffle.moves {
+  var layout = layout_of(now)
+  shuffle = Shuffle { reach, max_height, now }
+  planned = piecemeal(shuffle, step, endings, letters.size, variable => variable)
+  for move in planned.moves {
     layout = layout.after(move)
     expect move.depth() <= reach and layout.stack.size <= max_height
   }
 
-  after = layout_of(shuffle.now)
+  after = layout_of(planned.after)
   expect check.renames(layout, step, after)
   expect Set.of((after.stack + after.slots).filter_map(cell => cell.variable())) == Set.of(live)
-  shuffle.moves
+  planned.moves
 }
 
 const letters: List<Variable> = [0, 1, 2, 3, 4, 5]

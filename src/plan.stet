@@ -1,15 +1,20 @@
 // Where each value is at each step of a function, which moves get it there, and what they cost.
 import ./code { Move, Reach }
+import ./flow { Variable }
 import ./problem { Problem }
 import ./shuffle { Arrangement }
 
 // The moves come before the step. With `is_mirrored`, its two operands are in the other order.
-// With `is_piecemeal`, the moves are done with some of its operands before they get to the others.
+// A variable keeps its slot until the step is over, unless `frees` gives it up at one of the moves.
 pub data StepPlan {
   moves: List<Move>,
   is_mirrored: Bool = false,
-  is_piecemeal: Bool = false,
+  frees: Map<Variable, Size> = Map(),
   after: Arrangement,
+}
+
+pub fn StepPlan.has_freed(self, variable: Variable, move: Size) -> Bool {
+  @frees.get(variable) is some(first) and first <= move
 }
 
 pub data BlockPlan { start: Arrangement, steps: List<StepPlan> = [] }

@@ -1,11 +1,11 @@
 // Plans a function block by block, and makes all the paths into a block agree on its arrangement.
 import ./choices { Choices }
 import ./code { Move, holding }
+import ./flow { Position }
 import ./plan { BlockPlan, Plan, price }
 import ./problem { Problem }
 import ./shuffle { Arrangement }
 import ./step_planner
-import ./flow { Position }
 
 // How many of the paths into a join may propose its arrangement. Each proposal is priced on every
 // path, so a long `else if` chain would take quadratic time if they all could.

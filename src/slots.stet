@@ -25,21 +25,9 @@ fn conflicts(plan: Plan) -> Map<Variable, Set<Variable>> {
   for block in plan.blocks {
     var saved = copy block.start.saved
     for step in block.steps {
-      var last_loads = Map<Variable, Size>()
-      for at, move in step.moves {
-        if step.is_piecemeal and move is :load(variable) { last_loads[variable] = at }
-      }
-
       for at, move in step.moves {
         :store(variable) = move else continue
-
-        // An assignment's targets can have the slots of the operands that it's done with.
-        if step.is_piecemeal {
-          saved.retain(other => {
-            step.after.saved.has(other) or last_loads.get(other) is some(load) and load > at
-          })
-        }
-
+        saved.retain(other => not step.has_freed(other, at))
         found.get_or_insert(variable, Set()).add_all(saved)
         for other in saved { found.get_or_insert(other, Set()).add(variable) }
         saved.add(variable)
@@ -56,13 +44,20 @@ fn Slots.slot_of(self, variable: Variable) -> Size {
   @by_variable.get(variable) else panic("a variable in memory has been stored")
 }
 
-// Replaces the variable in a planned load or store with its slot.
-pub fn Slots.move(self, planned: Move) -> Move {
-  match planned {
-    :load(variable) => :load(@slot_of(variable))
-    :store(variable) => :store(@slot_of(variable))
-    else => planned
+// Replaces the variables in a step's loads and stores with their slots. A load and a store cancel
+// out if the two variables have been given the same one.
+pub fn Slots.moves(self, planned: [Move]) -> List<Move> {
+  var moves = List<Move>()
+  for move in planned {
+    match move {
+      :load(variable) => moves.push(:load(@slot_of(variable)))
+      :store(variable) if moves.last() == :load(@slot_of(variable)) => _ = moves.pop()
+      :store(variable) => moves.push(:store(@slot_of(variable)))
+      else => moves.push(move)
+    }
   }
+
+  moves
 }
 
 pub fn Slots.layout(self, arrangement: Arrangement) -> Layout {

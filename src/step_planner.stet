@@ -39,8 +39,7 @@ fn StepPlanner.plan(self, take shuffle: Shuffle) -> StepPlan {
       shuffle.reshape(cells)
       StepPlan { moves: shuffle.moves, after: shuffle.now }
     }
-    :assign if @can_rename(shuffle.now) => @rename(shuffle)
-    :assign if @problem.room is not none => @assign_piecemeal(shuffle)
+    :assign => @assign(shuffle, cells)
     :binary(operator) if operator.mirrored() is not none => @compute_either_way(shuffle, cells)
     else => @compute(shuffle, cells)
   }
@@ -102,34 +101,21 @@ fn StepPlanner.compute_either_way(self, take shuffle: Shuffle, cells: [Cell]) ->
   }
 }
 
-// An assignment needs no moves if each of its values is on the stack and is used for the last time.
-fn StepPlanner.can_rename(self, now: Arrangement) -> Bool {
-  @endings.last_uses.size == @step.operands.size
-    and @endings.last_uses.all(variable => now.stack.has(holding(variable)))
-}
-
-fn StepPlanner.rename(self, take shuffle: Shuffle) -> StepPlan {
-  places = @step.operands.map(operand => {
-    shuffle.now.stack.find(:value(operand)) else panic("`can_rename` found it")
-  })
-
-  var after = take shuffle.now
-  after.forget(@endings.last_uses)
-  for index, target in @step.targets {
-    if not @endings.unused.has(target) { after.stack[places[index]] = holding(target) }
+// Renaming takes no moves, so it comes first. Otherwise an assignment is a step like any other,
+// with all of its values on the stack at once. But a script may assign more values than a room
+// holds, so a function that's being fitted to one takes them piecemeal.
+fn StepPlanner.assign(self, take shuffle: Shuffle, cells: [Cell]) -> StepPlan {
+  if assignments.can_rename(shuffle.now, @step, @endings) {
+    assignments.rename(shuffle, @step, @endings)
+  } else if @problem.room is none {
+    @compute(shuffle, cells)
+  } else {
+    assignments.piecemeal(
+      shuffle,
+      @step,
+      @endings,
+      @problem.function.variable_names.size,
+      variable => @problem.liveness.wait(@position.following(), variable),
+    )
   }
-
-  StepPlan { moves: shuffle.moves, after }
-}
-
-fn StepPlanner.assign_piecemeal(self, take shuffle: Shuffle) -> StepPlan {
-  assignments.assign(
-    edit shuffle,
-    @step,
-    @endings,
-    @problem.function.variable_names.size,
-    variable => @problem.liveness.wait(@position.following(), variable),
-  )
-
-  StepPlan { moves: shuffle.moves, is_piecemeal: true, after: shuffle.now }
 }
