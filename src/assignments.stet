@@ -20,10 +20,7 @@ pub fn rename(take shuffle: Shuffle, step: Step, endings: Endings) -> StepPlan {
 
   var after = take shuffle.now
   after.forget(endings.last_uses)
-  for index, target in step.targets {
-    if not endings.unused.has(target) { after.stack[places[index]] = holding(target) }
-  }
-
+  for index, target in step.targets { after.stack[places[index]] = holding(target) }
   StepPlan { moves: shuffle.moves, after }
 }
 
@@ -58,7 +55,8 @@ pub fn piecemeal(
 fn Assignment.new(step: Step, endings: Endings) -> Assignment {
   var assignment = Assignment { spent: Set.of(endings.last_uses) }
   for at, target in step.targets {
-    if endings.unused.has(target) { continue }
+    // The only unread target that trimming leaves is the 1 or 0 of a dropped `and` or `or`.
+    if endings.unread.has(target) { continue }
     source = Cell.value(step.operands[at])
     if source == holding(target) {
       _ = assignment.spent.swap_remove(target)

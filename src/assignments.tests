@@ -19,7 +19,7 @@ fn moves(
   survivors = live.filter(variable => not targets.has(variable))
   endings = Endings {
     last_uses: read.filter(variable => not survivors.has(variable)),
-    unused: targets.filter(target => not live.has(target)),
+    unread: targets.filter(target => not live.has(target)),
   }
 
   var now = Arrangement { stack, saved: Set.of(read + survivors) }

@@ -6,7 +6,6 @@ import ./fitting
 import ./limits { Limits, StackLimit }
 import ./lower
 import ./parser
-import ./problem { Problem }
 import ./search
 
 pub fn compile(script: Str, reach: Reach, limits: Limits = Limits {}) -> Checked {
@@ -22,10 +21,7 @@ pub fn compile(script: Str, reach: Reach, limits: Limits = Limits {}) -> Checked
   sources = lower.lower(parsed)
   limits.refuse_too_wide(parsed)
 
-  routines = sources.map(source => {
-    assemble.assemble(source, search.best_plan(Problem(source, reach)))
-  })
-
+  routines = sources.map(source => assemble.assemble(source, search.best_plan(source, reach)))
   fitted = fitting.fit(routines, reach, limits)
   checked = check_code(Program { reach, routines: fitted }, limits.stack)
   limits.refuse_too_many_slots(parsed, checked.needs)

@@ -223,8 +223,7 @@ fn most_at_once(function: flow.Function, callees: [Int] = []) -> Int {
 
 fn expect_no_memory_if_all_fits(script: Str) {
   for function in lower.lower(parser.parse(script)) {
-    problem = Problem(function, max(most_at_once(function), 2))
-    expect not search.best_plan(problem).uses_memory()
+    expect not search.best_plan(function, max(most_at_once(function), 2)).uses_memory()
   }
 }
 

@@ -5,7 +5,7 @@ import ./assemble
 import ./code { Reach, Routine }
 import ./limits { Limits, SlotLimit, StackLimit }
 import ./needs { Figure, Resource }
-import ./problem { Problem, Room }
+import ./problem { Room }
 import ./search
 import ./flow
 
@@ -104,7 +104,7 @@ fn Fitter.fit_routine(edit self, at: Int) {
 
   if Resource.stack.figure(@routines, [at], @stack_figures).is_within(@height) { return }
   source = @routines[at].source
-  plan = search.best_plan(Problem(source, @reach, @room_for(@routines[at])))
+  plan = search.best_plan(source, @reach, @room_for(@routines[at]))
   @routines[at] = assemble.assemble(source, plan)
 }
 

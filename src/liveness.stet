@@ -10,7 +10,7 @@ type Distances = Map<Variable, Int>
 // The values that a step is done with.
 pub data Endings {
   last_uses: List<Variable>,  // operands whose values are never read again
-  unused: List<Variable>,     // targets whose new values are never read
+  unread: List<Variable>,     // targets whose new values are never read
 }
 
 data BlockLiveness {
@@ -22,9 +22,8 @@ data BlockLiveness {
 
 pub type Liveness { blocks: List<BlockLiveness> }
 
-// With `skips_unread`, an assignment doesn't read the values whose targets are unused.
-pub fn Liveness.of(function: flow.Function, skips_unread: Bool = false) -> Liveness {
-  var blocks = function.blocks.map(block => analyze(block, Map(), skips_unread))
+pub fn Liveness.of(function: flow.Function) -> Liveness {
+  var blocks = function.blocks.map(block => analyze(block, Map()))
 
   // Each pass can only add variables or bring their uses closer, so this settles.
   var is_settled = false
@@ -42,7 +41,7 @@ pub fn Liveness.of(function: flow.Function, skips_unread: Bool = false) -> Liven
       }
 
       if at_end != blocks[index].at_end {
-        blocks[index] = analyze(block, at_end, skips_unread)
+        blocks[index] = analyze(block, at_end)
         is_settled = false
       }
     }
@@ -51,25 +50,24 @@ pub fn Liveness.of(function: flow.Function, skips_unread: Bool = false) -> Liven
   Liveness { blocks }
 }
 
-fn analyze(block: Block, take at_end: Distances, skips_unread: Bool) -> BlockLiveness {
+fn analyze(block: Block, take at_end: Distances) -> BlockLiveness {
   var live = Distances(), endings = List<Endings>(), reads = Map<Variable, List<Size>>()
   for variable, distance in at_end { live[variable] = block.steps.size + distance }
 
   for index, step in reverse block.steps {
-    var unused = List<Variable>(), last_uses = List<Variable>()
+    var unread = List<Variable>(), last_uses = List<Variable>()
     for target in step.targets {
-      if live.swap_remove(target) is none { unused.push(target) }
+      if live.swap_remove(target) is none { unread.push(target) }
     }
 
-    for at, operand in step.operands {
+    for operand in step.operands {
       :variable(variable) = operand else continue
-      if skips_unread and step.action is :assign and unused.has(step.targets[at]) { continue }
       if not live.has(variable) { last_uses.push(variable) }
       live[variable] = index
       reads.get_or_insert(variable, []).push(index)
     }
 
-    endings.push(Endings { last_uses, unused })
+    endings.push(Endings { last_uses, unread })
   }
 
   endings.reverse()

@@ -3,14 +3,14 @@ import ./parser
 
 fn function_of(script: Str) -> flow.Function { lower.lower(parser.parse(script))[0] }
 
-// Lists, for each block, the names whose values end there. An unused one has a ! before it.
+// Lists, for each block, the names whose values end there. An unread one has a ! before it.
 fn endings_in(script: Str) -> List<Text> {
   function = function_of(script)
   names = function.variable_names
   Liveness.of(function).blocks.map(block => {
     block.endings
       .flat_map(
-        ended => ended.last_uses.map(at => "{names[at]}") + ended.unused.map(at => "!{names[at]}")
+        ended => ended.last_uses.map(at => "{names[at]}") + ended.unread.map(at => "!{names[at]}")
       )
       .join(" ")
   })

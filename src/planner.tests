@@ -7,10 +7,11 @@ import ./lower
 import ./parser
 import ./problem { Room }
 import ./random_scripts
+import ./unread { Trimmed }
 
 fn plan_of(script: Str, reach: Reach = 4) -> Plan {
   functions = lower.lower(parser.parse(script))
-  plan_for(Problem(functions[0], reach), Choices {})
+  plan_for(Problem(Trimmed.of(functions[0]), reach), Choices {})
 }
 
 // The moves in each block.
@@ -79,8 +80,10 @@ test "any choices give code that passes the check" {
   for seed in 0..400 {
     functions = lower.lower(parser.parse(random_scripts.script(rng.below(1_000_000), seed % 8)))
     routines = functions.map(function => {
-      problem = Problem(function, reach)
-      assemble.assemble(function, plan_for(problem, random_choices(edit rng, problem)))
+      trimmed = Trimmed.of(function)
+      problem = Problem(trimmed, reach)
+      plan = plan_for(problem, random_choices(edit rng, problem))
+      assemble.assemble(function, trimmed.restored(plan))
     })
 
     expect check.is_right(Program { reach, routines })
@@ -89,7 +92,7 @@ test "any choices give code that passes the check" {
 
 test "a function uses no memory if nothing can sink too deep" (seed: Int) {
   for function in lower.lower(parser.parse(random_scripts.script(seed, 6))) {
-    plan = plan_for(Problem(function, 1000), Choices {})
+    plan = plan_for(Problem(Trimmed.of(function), 1000), Choices {})
     expect plan.blocks.all(
       block => block.steps.all(step => not step.moves.any(move => move is :store(_)))
     )
@@ -124,8 +127,10 @@ test "any choices give code that passes the check and keeps within its room" {
     widest = functions.map(function => max(function.parameter_count, function.result_count)).max()
     room = random_room(edit rng, functions, max(widest else 0, 2) + rng.below(2))
     routines = functions.map(function => {
-      problem = Problem(function, reach, room)
-      assemble.assemble(function, plan_for(problem, random_choices(edit rng, problem)))
+      trimmed = Trimmed.of(function)
+      problem = Problem(trimmed, reach, room)
+      plan = plan_for(problem, random_choices(edit rng, problem))
+      assemble.assemble(function, trimmed.restored(plan))
     })
 
     expect check.is_right(Program { reach, routines })

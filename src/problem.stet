@@ -4,6 +4,7 @@ import ./flow { Position, Step, Variable }
 import ./liveness { Liveness }
 import ./shuffle { Arrangement, Shuffle }
 import ./staging { Staging }
+import ./unread { Trimmed }
 
 // The stack that a function has to fit. `callees` has how much of it each called function takes,
 // counting its arguments.
@@ -14,13 +15,14 @@ pub data Problem {
   function: read flow.Function,
   reach: Reach,
   room: Room?,
-  liveness: Liveness,
+  liveness: read Liveness,
   stagings: Map<Position, List<Staging>>,
 }
 
-pub fn Problem.new(function: flow.Function, reach: Reach, take room: Room? = none) -> Problem {
-  liveness = Liveness.of(function)
-  Problem { function, reach, room, stagings: staging.stagings(function, liveness), liveness }
+pub fn Problem.new(trimmed: Trimmed, reach: Reach, take room: Room? = none) -> Problem {
+  function = trimmed.function
+  liveness = trimmed.liveness
+  Problem { function, reach, room, liveness, stagings: staging.stagings(function, liveness) }
 }
 
 fn Problem.max_height(self) -> Int { @room?.height else Int.max_value() }

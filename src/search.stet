@@ -5,7 +5,7 @@ import ./code { Reach }
 import ./flow { Position, Variable }
 import ./plan { Plan }
 import ./planner { plan_for }
-import ./problem { Problem }
+import ./problem { Problem, Room }
 import ./shuffle { Arrangement }
 import ./slots { Slots }
 import ./unread { Trimmed }
@@ -23,12 +23,12 @@ type Rank = (Int, Int)
 
 type Search { problem: read Problem, choices: Choices, best: Plan, rank: Rank, effort: Int }
 
-pub fn best_plan(problem: Problem) -> Plan {
-  trimmed = Trimmed.of(problem.function, problem.liveness) else return best_as_given(problem)
-  trimmed.restored(best_as_given(Problem(trimmed.function, problem.reach, problem.room)))
+pub fn best_plan(function: flow.Function, reach: Reach, take room: Room? = none) -> Plan {
+  trimmed = Trimmed.of(function)
+  trimmed.restored(best_of_any_reach(Problem(trimmed, reach, room)))
 }
 
-fn best_as_given(problem: Problem) -> Plan {
+fn best_of_any_reach(problem: Problem) -> Plan {
   plan = searched(problem)
   if not plan.uses_memory() { return plan }
 

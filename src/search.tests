@@ -1,14 +1,12 @@
 import ./code { Move }
 import ./lower
 import ./parser
-import ./problem { Room }
 import ./random_scripts
 
 // The moves in each block of the script's first function.
 fn moves_in(script: Str, reach: Reach = 4) -> List<List<Move>> {
   functions = lower.lower(parser.parse(script))
-  problem = Problem(functions[0], reach)
-  best_plan(problem).blocks.map(block => block.steps.flat_map(step => step.moves))
+  best_plan(functions[0], reach).blocks.map(block => block.steps.flat_map(step => step.moves))
 }
 
 test "a loop's counter is put on top before the loop, and not each time round" {
@@ -49,9 +47,10 @@ test "the search makes random functions cheaper" {
   var first = 0, best = 0
   for seed in 0..20 {
     for function in lower.lower(parser.parse(random_scripts.script(seed, 4))) {
-      problem = Problem(function, reach)
+      trimmed = Trimmed.of(function)
+      problem = Problem(trimmed, reach)
       first += plan_for(problem, Choices {}).cost(problem)
-      best += best_plan(problem).cost(problem)
+      best += best_plan(function, reach).cost(problem)
     }
   }
 
@@ -61,8 +60,8 @@ test "the search makes random functions cheaper" {
 test "a function is fitted to its room by dropping junk if that's enough, and else by few slots" {
   script = "fn f(unused, a, b, c) \{ return (a + 1) * b + c }"
   functions = lower.lower(parser.parse(script))
-  expect Slots.of(best_plan(Problem(functions[0], 4, Room { height: 4 }))).count == 0
+  expect Slots.of(best_plan(functions[0], 4, Room { height: 4 })).count == 0
 
   crowded = lower.lower(parser.parse("fn f(a, b, c, d) \{ return (a + 1) * b + c - d }"))
-  expect Slots.of(best_plan(Problem(crowded[0], 4, Room { height: 4 }))).count == 1
+  expect Slots.of(best_plan(crowded[0], 4, Room { height: 4 })).count == 1
 }

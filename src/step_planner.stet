@@ -83,7 +83,7 @@ fn StepPlanner.compute(self, take shuffle: Shuffle, cells: [Cell]) -> StepPlan {
   after.stack.truncate(after.stack.size - cells.size)
   after.forget(@endings.last_uses)
   for target in @step.targets {
-    after.stack.push(if @endings.unused.has(target) { :junk } else { holding(target) })
+    after.stack.push(if @endings.unread.has(target) { :junk } else { holding(target) })
   }
 
   StepPlan { moves: shuffle.moves, after }

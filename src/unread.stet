@@ -1,53 +1,104 @@
 // Hides from the planner the parts of assignments whose variables aren't read afterward, so that no
 // value is kept or moved for them. The code is still checked against the steps as they were.
-import ./flow { Operand, Position, Step, Variable }
+import ./flow { Block, Operand, Position, Step, Variable }
 import ./liveness { Liveness }
 import ./plan { Plan, StepPlan }
 
-// `removed` has the original positions of the assignments of which nothing is left.
-pub type Trimmed { pub readonly function: flow.Function, removed: Set<Position> }
+// A function as the planner sees it. None of its assignments is to an unread variable of the
+// script's. One may still give an `and` or an `or` its 1 or 0, though that's then multiplied by 0.
+pub type Trimmed {
+  pub readonly function: flow.Function,
+  pub readonly liveness: Liveness,
+  removed: Set<Position> = Set(),  // where the original has assignments of which nothing is left
+}
 
-// Returns none if the script reads each variable that it assigns, even if only in another
-// assignment.
-pub fn Trimmed.of(source: flow.Function, liveness: Liveness) -> Trimmed? {
-  if not has_unread_assignment(source, liveness) { return none }
+// A function is left as it is if some step reads each variable that it assigns, even if a loop only
+// passes them among themselves. What's trimmed from any other goes by the stricter test of being
+// needed, since cutting one assignment can leave an earlier one unread.
+pub fn Trimmed.of(source: flow.Function) -> Trimmed {
+  liveness = Liveness.of(source)
+  if not has_unread_assignment(source, liveness) { return Trimmed { function: source, liveness } }
 
-  needed = Liveness.of(source, skips_unread: true)
-  var trimmed = Trimmed { function: source, removed: Set() }
+  needed_into = needed_into_blocks(source)
+  var function = copy source, removed = Set<Position>()
   for index, block in source.blocks {
-    var steps = List<Step>()
-    for at, step in block.steps {
-      position = Position { block: index, step: at }
-      if without(step, needed.endings(position).unused) is some(rest) {
+    var needed = needed_after(block, needed_into), steps = List<Step>()
+    for at, step in reverse block.steps {
+      if without_unread(step, needed) is some(rest) {
         steps.push(rest)
       } else {
-        trimmed.removed.add(position)
+        removed.add(Position { block: index, step: at })
       }
+
+      step_back(edit needed, step)
     }
 
-    trimmed.function.blocks[index].steps = steps
+    steps.reverse()
+    function.blocks[index].steps = steps
   }
 
-  trimmed
+  Trimmed { liveness: Liveness.of(function), function, removed }
 }
 
 fn has_unread_assignment(function: flow.Function, liveness: Liveness) -> Bool {
   for index, block in function.blocks {
     for at in 0..block.steps.size {
-      unused = liveness.endings(Position { block: index, step: at }).unused
-      if unused.any(target => function.declared.has(target)) { return true }
+      unread = liveness.endings(Position { block: index, step: at }).unread
+      if unread.any(target => function.declared.has(target)) { return true }
     }
   }
 
   false
 }
 
+// The variables whose values can still get to an operator, a call, a test or a return, directly or
+// by way of assignments.
+type Needed = Set<Variable>
+
+fn needed_into_blocks(function: flow.Function) -> List<Needed> {
+  var needed_into = List.filled(function.blocks.size, Needed())
+
+  // Each pass can only add variables, so this settles.
+  var is_settled = false
+  while not is_settled {
+    is_settled = true
+    for index, block in reverse function.blocks {
+      var needed = needed_after(block, needed_into)
+      for step in reverse block.steps { step_back(edit needed, step) }
+      if needed.size > needed_into[index].size {
+        needed_into[index] = needed
+        is_settled = false
+      }
+    }
+  }
+
+  needed_into
+}
+
+fn needed_after(block: Block, needed_into: [Needed]) -> Needed {
+  var needed = Needed()
+  for successor in block.successors() { needed.add_all(needed_into[successor]) }
+  needed
+}
+
+// Turns what's needed after the step into what's needed before it.
+fn step_back(edit needed: Needed, step: Step) {
+  var read = List<Variable>()
+  for at, operand in step.operands {
+    :variable(variable) = operand else continue
+    if step.action is not :assign or needed.has(step.targets[at]) { read.push(variable) }
+  }
+
+  for target in step.targets { _ = needed.swap_remove(target) }
+  needed.extend(read)
+}
+
 // Returns none if what's left of an assignment changes nothing. Any other step stays whole.
-fn without(step: Step, unread: [Variable]) -> Step? {
+fn without_unread(step: Step, needed: Needed) -> Step? {
   if step.action is not :assign { return step }
   var rest = Step { ..step, operands: [], targets: [] }
   for at, target in step.targets {
-    if unread.has(target) { continue }
+    if not needed.has(target) { continue }
     rest.operands.push(step.operands[at])
     rest.targets.push(target)
   }
@@ -57,6 +108,7 @@ fn without(step: Step, unread: [Variable]) -> Step? {
 
 // Turns a plan for the trimmed function into one for the original.
 pub fn Trimmed.restored(self, take plan: Plan) -> Plan {
+  if @removed.is_empty() { return plan }
   for index, edit block in plan.blocks {
     for planned in replace(edit block.steps, []) {
       while @removed.has(Position { block: index, step: block.steps.size }) {

@@ -5,7 +5,8 @@ import ./parser
 // is.
 fn assignments(body: Str) -> List<Text>? {
   function = lower.lower(parser.parse("fn f(a, b, n) \{ {body} }"))[0]
-  trimmed = try Trimmed.of(function, Liveness.of(function))
+  trimmed = Trimmed.of(function)
+  if trimmed.function == function { return none }
   names = function.variable_names
   steps =
     trimmed.function.blocks.flat_map(block => block.steps.filter(step => step.action is :assign))
