@@ -49,7 +49,7 @@ pub fn assemble(source: flow.Function, plan: Plan) -> Routine {
     }
   }
 
-  Routine { source, lines: assembler.lines }
+  Routine { source, lines: assembler.lines, unread: plan.unread }
 }
 
 // If all that the block does is jump, returns where to. A loop's first block is always kept, so

@@ -46,7 +46,10 @@ pub data Layout { stack: List<Cell>, slots: List<Cell> }
 pub data Line { instruction: Instruction, layout: Layout, next: Position?, offset: Size }
 
 // The code for one function. Its first line is a label, which has the parameters on the stack.
-pub data Routine { source: flow.Function, lines: List<Line> }
+pub data Routine { source: flow.Function, lines: List<Line>, unread: UnreadTargets = Map() }
+
+// For each assignment that has any, the script's variables that get no place since they're unread.
+pub type UnreadTargets = Map<Position, List<Variable>>
 
 pub data Program { reach: Reach, routines: List<Routine> }
 

@@ -1,7 +1,7 @@
 // Writes stack code as text, with the stack beside each instruction.
 import scan { LineIndex }
 import ./check { Checked }
-import ./code { Cell, Instruction, Layout, Line, Move, Program, Routine, holding }
+import ./code { Cell, Instruction, Layout, Line, Move, Program, Routine }
 import ./machine { Frame }
 
 const instruction_width = 22
@@ -11,7 +11,7 @@ pub fn list(program: Program, routine: Routine, script: LineIndex) -> Text {
   var text = ""
   for at, line in routine.lines {
     instruction = if line.instruction is :rename {
-      assignment(routine, routine.lines[at - 1], line.layout) else continue
+      assignment(routine, routine.lines[at - 1]) else continue
     } else {
       instruction_text(program, routine, line.instruction)
     }
@@ -115,19 +115,17 @@ fn label_at(routine: Routine, line: Size) -> Text {
   name
 }
 
-// Describes the assignment that comes after this line, as a comment. It leaves out the script's
-// variables that get no place, since they aren't read, and returns none if that's all of it.
-fn assignment(routine: Routine, above: Line, after: Layout) -> Text? {
+// Describes the assignment that comes after this line, as a comment. It leaves out the unread
+// variables, and returns none if that's all of it.
+fn assignment(routine: Routine, above: Line) -> Text? {
   position = above.next else panic("checked code only renames at an assignment")
   step = routine.source.step_at(position) else panic("checked code only renames at an assignment")
   names = routine.source.variable_names
   var targets = List<Text>(), values = List<Text>()
   for at, target in step.targets {
-    has_place = after.stack.has(holding(target)) or after.slots.has(holding(target))
-    if has_place or not routine.source.declared.has(target) {
-      targets.push(names[target])
-      values.push(step.operands[at].name(names))
-    }
+    if routine.unread.get(position) is some(unread) and unread.has(target) { continue }
+    targets.push(names[target])
+    values.push(step.operands[at].name(names))
   }
 
   if targets.is_empty() { none } else { "; {targets.join(", ")} = {values.join(", ")}" }

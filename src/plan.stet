@@ -1,5 +1,5 @@
 // Where each value is at each step of a function, which moves get it there, and what they cost.
-import ./code { Move, Reach }
+import ./code { Move, Reach, UnreadTargets }
 import ./flow { Variable }
 import ./problem { Problem }
 import ./shuffle { Arrangement }
@@ -19,7 +19,7 @@ pub fn StepPlan.has_freed(self, variable: Variable, move: Size) -> Bool {
 
 pub data BlockPlan { start: Arrangement, steps: List<StepPlan> = [] }
 
-pub data Plan { blocks: List<BlockPlan> }
+pub data Plan { blocks: List<BlockPlan>, unread: UnreadTargets = Map() }
 
 // An estimate of what the moves cost in one call.
 pub fn Plan.cost(self, problem: Problem) -> Int {

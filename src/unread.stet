@@ -1,5 +1,6 @@
 // Hides from the planner the parts of assignments whose variables aren't read afterward, so that no
 // value is kept or moved for them. The code is still checked against the steps as they were.
+import ./code { UnreadTargets }
 import ./flow { Block, Operand, Position, Step, Variable }
 import ./liveness { Liveness }
 import ./plan { Plan, StepPlan }
@@ -9,7 +10,13 @@ import ./plan { Plan, StepPlan }
 pub type Trimmed {
   pub readonly function: flow.Function,
   pub readonly liveness: Liveness,
-  removed: Set<Position> = Set(),  // where the original has assignments of which nothing is left
+  cuts: Cuts = Cuts {},
+}
+
+// These go by the original function's positions.
+type Cuts {
+  unread: UnreadTargets = Map(),
+  removed: Set<Position> = Set(),  // the assignments of which nothing is left
 }
 
 // A function is left as it is if some step reads each variable that it assigns, even if a loop only
@@ -20,14 +27,15 @@ pub fn Trimmed.of(source: flow.Function) -> Trimmed {
   if not has_unread_assignment(source, liveness) { return Trimmed { function: source, liveness } }
 
   needed_into = needed_into_blocks(source)
-  var function = copy source, removed = Set<Position>()
+  var function = copy source, cuts = Cuts {}
   for index, block in source.blocks {
     var needed = needed_after(block, needed_into), steps = List<Step>()
     for at, step in reverse block.steps {
-      if without_unread(step, needed) is some(rest) {
+      position = Position { block: index, step: at }
+      if step.action is not :assign {
+        steps.push(step)
+      } else if cuts.trim(step, position, needed, source.declared) is some(rest) {
         steps.push(rest)
-      } else {
-        removed.add(Position { block: index, step: at })
       }
 
       step_back(edit needed, step)
@@ -37,7 +45,7 @@ pub fn Trimmed.of(source: flow.Function) -> Trimmed {
     function.blocks[index].steps = steps
   }
 
-  Trimmed { liveness: Liveness.of(function), function, removed }
+  Trimmed { liveness: Liveness.of(function), function, cuts }
 }
 
 fn has_unread_assignment(function: flow.Function, liveness: Liveness) -> Bool {
@@ -93,25 +101,36 @@ fn step_back(edit needed: Needed, step: Step) {
   needed.extend(read)
 }
 
-// Returns none if what's left of an assignment changes nothing. Any other step stays whole.
-fn without_unread(step: Step, needed: Needed) -> Step? {
-  if step.action is not :assign { return step }
-  var rest = Step { ..step, operands: [], targets: [] }
-  for at, target in step.targets {
-    if not needed.has(target) { continue }
-    rest.operands.push(step.operands[at])
-    rest.targets.push(target)
+// Returns what's left of an assignment, unless that changes nothing.
+fn Cuts.trim(
+  edit self,
+  assignment: Step,
+  position: Position,
+  needed: Needed,
+  declared: Set<Variable>,
+) -> Step? {
+  var rest = Step { ..assignment, operands: [], targets: [] }
+  for at, target in assignment.targets {
+    if needed.has(target) {
+      rest.operands.push(assignment.operands[at])
+      rest.targets.push(target)
+    } else if declared.has(target) {
+      @unread.get_or_insert(position, []).push(target)
+    }
   }
 
-  if rest.operands == rest.targets.map(target => Operand.variable(target)) { none } else { rest }
+  if rest.operands != rest.targets.map(target => Operand.variable(target)) { return rest }
+  @removed.add(position)
+  none
 }
 
 // Turns a plan for the trimmed function into one for the original.
 pub fn Trimmed.restored(self, take plan: Plan) -> Plan {
-  if @removed.is_empty() { return plan }
+  plan.unread = @cuts.unread
+  if @cuts.removed.is_empty() { return plan }
   for index, edit block in plan.blocks {
     for planned in replace(edit block.steps, []) {
-      while @removed.has(Position { block: index, step: block.steps.size }) {
+      while @cuts.removed.has(Position { block: index, step: block.steps.size }) {
         now = block.steps.last()?.after else block.start
         block.steps.push(StepPlan { moves: [], after: now })
       }
