@@ -6,16 +6,8 @@ import ./limits { StackLimit }
 import ./machine
 import ./needs
 import ./random_scripts
+import ./stages { instructions, lowered, run }
 import ./syntax
-
-// Runs the script's first function.
-fn run(script: Str, arguments: [Int], reach: Reach) -> List<Int> {
-  machine.run(compile(script, reach), 0, arguments, 1000, (_, _, _) => {})
-}
-
-fn instructions(script: Str, reach: Reach = 4) -> List<Instruction> {
-  compile(script, reach).program.routines[0].lines.map(line => line.instruction)
-}
 
 test "loops, branches and calls give the right numbers at any reach" {
   reach = each(2, 3, 4, 16)
@@ -222,7 +214,7 @@ fn most_at_once(function: flow.Function, callees: [Int] = []) -> Int {
 }
 
 fn expect_no_memory_if_all_fits(script: Str) {
-  for function in lower.lower(parser.parse(script)) {
+  for function in lowered(script) {
     expect not search.best_plan(function, max(most_at_once(function), 2)).uses_memory()
   }
 }
@@ -452,9 +444,7 @@ test "whatever is stored can be loaded" {
 
 // The script's first function, without its jumps, labels and assignments.
 fn moves_and_operators(script: Str, reach: Reach, limits: Limits) -> List<Instruction> {
-  lines = compile(script, reach, limits).program.routines[0].lines
-  lines
-    .map(line => line.instruction)
+  instructions(script, reach, limits)
     .filter(instruction => instruction is :move(_) | :unary(_) | :binary(_))
 }
 

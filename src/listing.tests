@@ -1,15 +1,13 @@
 import ./check { Checked }
+import ./code { Reach }
 import ./compiler
-import ./interpreter
-import ./limits { Limits }
+import ./interpreter { Stopped }
+import ./limits { Limits, StackLimit }
 import ./machine
 import ./operators { Binary }
 import ./random_scripts
+import ./stages { listing_of }
 import ./terminal
-
-fn listing_of(program: Program, script: Str) -> Text {
-  program.routines.map(routine => list(program, routine, LineIndex.new(script))).join("\n")
-}
 
 fn trace_of(checked: Checked, script: Str, function: Str, arguments: [Int]) -> List<Text> {
   program = checked.program
@@ -26,22 +24,28 @@ fn trace_of(checked: Checked, script: Str, function: Str, arguments: [Int]) -> L
   rows
 }
 
+fn seeds(count: Size) -> List<Int> { List.filled_by(count, seed => Int(seed)) }
+
+// Runs `f2` from its listing on the second machine, and compares the trace with what that saw.
+// Returns false if there was nothing to compare, since the script stops at an error.
+fn compare_run(script: Str, arguments: [Int], reach: Reach, stack: StackLimit? = none) -> Bool {
+  checked = compiler.compile(script, reach, Limits { stack })
+  listing = listing_of(checked.program, script)
+  height = stack else Int.max_value()
+  expected = terminal.run(script, listing, reach, "f2", arguments, height) catch Stopped(_) {
+    return false
+  }
+
+  expect trace_of(checked, script, "f2", arguments) == expected
+  true
+}
+
 test "a random script's listing runs as its source does, and it and the trace show what's there" {
   set_time_limit(480s)
   reach = each(2, 3, 5)
-  var compared = 0
-  for seed in 0..60 {
-    arguments: List<Int> = [seed, 3, 0, -2, 11]
-    script = random_scripts.script(seed, arguments.size)
-    checked = compiler.compile(script, reach)
-    listing = listing_of(checked.program, script)
-    expected = terminal.run(script, listing, reach, "f2", arguments) catch interpreter.Stopped(_) {
-      continue
-    }
-
-    expect trace_of(checked, script, "f2", arguments) == expected
-    compared += 1
-  }
+  compared = seeds(60).count(seed => {
+    compare_run(random_scripts.script(seed, 5), [seed, 3, 0, -2, 11], reach)
+  })
 
   expect compared > 45
 }
@@ -49,26 +53,9 @@ test "a random script's listing runs as its source does, and it and the trace sh
 test "a fitted listing runs as its source does on a terminal with no more stack than it was given" {
   set_time_limit(480s)
   (reach, stack) = each((4, 2), (2, 3), (4, 4), (3, 6))
-  var compared = 0
-  for seed in 0..40 {
-    arguments: List<Int> = [seed, -2]
-    script = random_scripts.script(seed, arguments.size, max_width: stack)
-    checked = compiler.compile(script, reach, Limits { stack })
-    listing = listing_of(checked.program, script)
-    expected = terminal.run(
-      script,
-      listing,
-      reach,
-      "f2",
-      arguments,
-      stack,
-    ) catch interpreter.Stopped(_) {
-      continue
-    }
-
-    expect trace_of(checked, script, "f2", arguments) == expected
-    compared += 1
-  }
+  compared = seeds(40).count(seed => {
+    compare_run(random_scripts.script(seed, 2, max_width: stack), [seed, -2], reach, stack)
+  })
 
   expect compared > 30
 }
@@ -76,19 +63,7 @@ test "a fitted listing runs as its source does on a terminal with no more stack 
 // The second machine expects each binary operator that isn't taken away, and no other.
 test "a script with much to shorten runs just the operators that are left" {
   set_time_limit(120s)
-  var compared = 0
-  for seed in 0..1500 {
-    script = random_scripts.numeric_script(seed)
-    checked = compiler.compile(script, 4)
-    listing = listing_of(checked.program, script)
-    expected = terminal.run(script, listing, 4, "f2", [3, 5]) catch interpreter.Stopped(_) {
-      continue
-    }
-
-    expect trace_of(checked, script, "f2", [3, 5]) == expected
-    compared += 1
-  }
-
+  compared = seeds(1500).count(seed => compare_run(random_scripts.numeric_script(seed), [3, 5], 4))
   expect compared > 600
 }
 
@@ -152,8 +127,7 @@ test "the mnemonics are the ones that README.md gives" {
 
 test "slots and assignments are shown" {
   script = "fn f(a, b, c) \{ let d = b  return a - c - d + a, 7 }"
-  program = compiler.compile(script, 2).program
-  listing = list(program, program.routines[0], LineIndex.new(script))
+  listing = listing_of(compiler.compile(script, 2).program, script)
   expect listing.contains("store m0             [a b]  m0:c\n")
   expect listing.contains("; d = b              [a d]  m0:c\n")
 }
@@ -171,8 +145,7 @@ test "a dropped `and` still has its rows, since the script doesn't assign it" {
 
 test "two calls' results have different names, and no label has a function's name" {
   script = "fn end1(n) \{ if n \{ n = end1(n - 1) + end1(0) }  return n }"
-  program = compiler.compile(script, 4).program
-  listing = list(program, program.routines[0], LineIndex.new(script))
+  listing = listing_of(compiler.compile(script, 4).program, script)
   expect listing.contains("[end1$2 end1$3]")
   expect listing.contains("jz .end1 ") and listing.contains("call end1 ")
 }

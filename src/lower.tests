@@ -1,8 +1,8 @@
-import ./parser
+import ./stages { lowered }
 
 // Writes each block of the script's first function as a line.
 fn outline(script: Str) -> List<Text> {
-  functions = lower(parser.parse(script))
+  functions = lowered(script)
   names = functions[0].variable_names
   functions[0].blocks.map(block => {
     steps = block.steps.map(step => {
@@ -26,7 +26,7 @@ fn outline(script: Str) -> List<Text> {
 
 fn complaint(body: Str) -> Text {
   script = "fn pair(a) \{ return a, a }  fn f(a) \{ {body} }"
-  _ = lower(parser.parse(script)) catch e { return e.message }
+  _ = lowered(script) catch e { return e.message }
   "accepted"
 }
 

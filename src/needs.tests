@@ -1,9 +1,9 @@
-import scan { LineIndex }
 import ./check { Checked }
 import ./compiler
 import ./limits { Limits }
 import ./listing
 import ./random_scripts
+import ./stages { listing_of }
 import ./tally
 
 fn rows_of(script: Str, reach: code.Reach = 4) -> List<Text> {
@@ -47,9 +47,7 @@ test "slots are unbounded if a function on the way round has one, and not if it 
 }
 
 fn expect_tallied(checked: Checked, script: Str) {
-  program = checked.program
-  printed = program.routines.map(routine => listing.list(program, routine, LineIndex.new(script)))
-  expect listing.needs_rows(checked) == tally.needs_rows(printed.join("\n"))
+  expect listing.needs_rows(checked) == tally.needs_rows(listing_of(checked.program, script))
 }
 
 test "the figures are what a random script's listing adds up to" {

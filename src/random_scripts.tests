@@ -1,8 +1,7 @@
 // Makes valid scripts with every kind of statement and many values live at once. All but those from
 // `calling_script` always finish.
 import random
-import ./lower
-import ./parser
+import ./stages { lowered }
 
 // A function that recurses has one more parameter, `depth`, at the position `depth_at`. It makes no
 // calls once that's down to 0.
@@ -380,7 +379,7 @@ fn Writer.call_of(edit self, callee: Callee, depth: Int) -> Text {
 test "the scripts often recurse, call later functions and declare a name again" {
   var calls_itself = 0, calls_later = 0, declares_again = 0
   for seed in 0..100 {
-    for index, function in lower.lower(parser.parse(script(seed, 3))) {
+    for index, function in lowered(script(seed, 3)) {
       actions = function.blocks.flat_map(block => block.steps.map(step => step.action))
       names = function.variable_names.filter(name => name.starts_with("v"))
       if actions.has(:call(index)) { calls_itself += 1 }

@@ -1,8 +1,7 @@
 // Stack code that was written by hand, for testing the parts that read code.
 import ./code { Cell, Instruction, Layout, Line, Program, Routine }
 import ./flow { Position }
-import ./lower
-import ./parser
+import ./stages { lowered }
 
 // `stack` has a letter for each variable, a digit for a number and _ for junk.
 pub fn cells(stack: Str) -> List<Cell> {
@@ -39,7 +38,7 @@ pub fn division() -> Program {
     line(:finish, "7", (2, 0)),
   ]
 
-  Program { reach: 2, routines: [Routine { source: lower.lower(parser.parse(script))[0], lines }] }
+  Program { reach: 2, routines: [Routine { source: lowered(script)[0], lines }] }
 }
 
 // Counts down to zero by calling itself. The next number is variable b, and the result is c.
@@ -57,5 +56,5 @@ pub fn countdown() -> Program {
     line(:finish, "a", (2, 0)),
   ]
 
-  Program { reach: 2, routines: [Routine { source: lower.lower(parser.parse(script))[0], lines }] }
+  Program { reach: 2, routines: [Routine { source: lowered(script)[0], lines }] }
 }

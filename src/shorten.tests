@@ -1,6 +1,7 @@
 import ./code { Instruction }
 import ./compiler
 import ./machine
+import ./stages { instructions }
 import ./syntax { ScriptError }
 
 const lowest = Int.min_value()
@@ -12,9 +13,7 @@ fn script_of(body: Str) -> Text {
 
 // The operators, calls, pushes and tests in the code for a body, in order.
 fn work_in(body: Str) -> Text {
-  program = compiler.compile(script_of(body), 4).program
-  words = program.routines[0].lines.filter_map(line => word_for(line.instruction))
-  words.join(" ")
+  instructions(script_of(body)).filter_map(instruction => word_for(instruction)).join(" ")
 }
 
 fn word_for(instruction: Instruction) -> Text? {

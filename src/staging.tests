@@ -1,9 +1,8 @@
-import ./lower
-import ./parser
+import ./stages { lowered }
 
 // Returns the step that each staging comes before, its consumer and its count.
 fn stagings_in(body: Str) -> List<(Size, Size, Size)> {
-  functions = lower.lower(parser.parse("fn f(a, b, c) \{ {body} }"))
+  functions = lowered("fn f(a, b, c) \{ {body} }")
   stagings(functions[0], Liveness.of(functions[0])).entry_list().flat_map(entry => {
     entry.value.map(staging => (entry.key.step, staging.consumer.step, staging.count))
   })

@@ -1,10 +1,9 @@
-import ./lower
-import ./parser
+import ./stages { lowered }
 
 // The assignments that the planner sees in `f(a, b, n)`, or none if it's given the function as it
 // is.
 fn assignments(body: Str) -> List<Text>? {
-  function = lower.lower(parser.parse("fn f(a, b, n) \{ {body} }"))[0]
+  function = lowered("fn f(a, b, n) \{ {body} }")[0]
   trimmed = Trimmed.of(function)
   if trimmed.function == function { return none }
   names = function.variable_names
