@@ -1,8 +1,92 @@
 import ./check { Checked }
 import ./compiler
+import ./crowding { most_at_once }
 import ./limits { Limits, SlotLimit, StackLimit }
 import ./random_scripts
 import ./syntax { ScriptError }
+
+// --stack
+
+// For each function that had to be fitted, its own slots, and how many of the values that it has at
+// once are too many for the stack.
+fn slots_and_excess(script: Str, reach: Reach, stack: StackLimit) -> List<(Int, Int)> {
+  unfitted = compiler.compile(script, reach).program.routines
+  fitted = compiler.compile(script, reach, Limits { stack })
+  groups = needs.call_groups(unfitted)
+  var found = List<(Int, Int)>()
+  for at, routine in fitted.program.routines {
+    callees = List.filled_by(unfitted.size, callee => {
+      :bounded(most) = fitted.needs[callee].stack else panic("it's been fitted")
+      if groups.any(group => group.has(at) and group.has(callee)) { stack } else { most }
+    })
+
+    if routine == unfitted[at] { continue }
+    excess = max(most_at_once(routine.source, callees) - stack, 0)
+    found.push((routine.lines[0].layout.slots.size, excess))
+  }
+
+  found
+}
+
+test "a fitted function uses no memory if all of its values fit and are within reach" {
+  set_time_limit(120s)
+  stack = each(4, 5, 6, 7)
+  var fitted = 0
+  for seed in 0..1000 {
+    script = if stack < 6 {
+      random_scripts.small_script(seed)
+    } else {
+      random_scripts.plain_script(seed)
+    }
+
+    for (slots, excess) in slots_and_excess(script, stack, stack) {
+      if excess > 0 { continue }
+      expect slots == 0
+      fitted += 1
+    }
+  }
+
+  expect fitted > 20
+}
+
+test "a fitted function has few more slots than the values that there's no room for" {
+  set_time_limit(480s)
+  (stack, reach) = (each(2, 3, 5, 8), each(4, Int.max_value()))
+  counts = List
+    .filled_by(20, seed => random_scripts.script(seed, 2, stack))
+    .flat_map(script => slots_and_excess(script, reach, stack))
+  expect counts.size > 20 and counts.all(((slots, excess)) => slots <= excess + 2)
+  expect counts.sum(((slots, _)) => slots) * 100 <= counts.sum(((_, excess)) => excess) * 115
+}
+
+test "code that already fits isn't changed, even if what it calls has to be" {
+  set_time_limit(120s)
+  stack = each(4, 5, 7)
+  var fit_already = 0, fit_later = 0
+  for seed in 0..300 {
+    script = random_scripts.calling_script(seed)
+    unfitted = compiler.compile(script, 3)
+    fitted = compiler.compile(script, 3, Limits { stack })
+    for at, routine in unfitted.program.routines {
+      var mixed = copy fitted.program.routines
+      mixed[at] = routine
+      if unfitted.needs[at].stack.is_within(stack) {
+        expect fitted.needs[at] == unfitted.needs[at]
+        fit_already += 1
+      } else if needs.measure(mixed)[at].stack.is_within(stack) {
+        fit_later += 1
+      } else {
+        continue
+      }
+
+      expect fitted.program.routines[at] == routine
+    }
+  }
+
+  expect fit_already > 100 and fit_later > 20
+}
+
+// --slots
 
 type Answer = accepted(List<Routine>) | refused(Text)
 

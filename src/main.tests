@@ -11,6 +11,8 @@ const discount = """
   }
   """
 
+const sum = "fn sum(n) \{\n  if n == 0 \{ return 0 }\n  return n + sum(n - 1)\n}\n"
+
 fn with_tool(scene: fn()) {
   files: List<(Str, [u8])> = [("menu", menu), ("discount", discount), ("binary", [0xff])]
   scenarios.run(main, autostart: false, files: files, scene)
@@ -21,6 +23,8 @@ fn printed(lines: [Str]) -> CommandResult { CommandResult { stdout: lines.join("
 fn refused(exit_code: u8, message: Str) -> CommandResult {
   CommandResult { exit_code, stderr: "stacker: {message}\n" }
 }
+
+// Listing and running
 
 test "run prints a function's results" with scenarios {
   reach = each(2, 3, 4, 1000)
@@ -118,6 +122,73 @@ test "a trace shows each slot's own number" with scenarios {
   })
 }
 
+// Reading a script, and the exit codes
+
+test "a script may be empty, or have a byte-order mark and CR LF" with scenarios {
+  with_tool(() => {
+    expect run_command("list -", input: "# nothing yet") == CommandResult {}
+    expect run_command("run - f", input: "\u{feff}fn f() \{\r\n return 1 # one\r\n}\r\n")
+      == printed(["1"])
+  })
+}
+
+test "a carriage return may come outside a comment, or at the end of one" with scenarios {
+  script = "# Prices\r\nfn f(a) \{ # member\r \t\r\n  a = a - 5\r  return a\r\n} # end\r"
+  with_tool(() => {
+    expect run_command("run - f 10", input: script) == printed(["5"])
+  })
+}
+
+test "text that follows a carriage return in a comment is a mistake" with scenarios {
+  message = "this carriage return doesn't end the line, so what follows it is still in the comment"
+  with_tool(() => {
+    expect run_command("run - f 10", input: "fn f(a) \{ # member\r a = a - 5\n return a }\n")
+      == refused(1, "<stdin>:1:19: {message}")
+    expect run_command(
+      "needs - --stack 2",
+      input: "# Prices\rfn f(a, b, c) \{\r  return a + b + c\r}\r",
+    ) == refused(1, "<stdin>:1:9: {message}")
+    expect run_command("list -", input: "fn f() \{\r return tax }\r\n# é\r!")
+      == refused(1, "<stdin>:2:4: {message}")
+  })
+}
+
+test "a mistake in a script exits with 1" with scenarios {
+  with_tool(() => {
+    expect run_command("list -", input: "fn f() \{\n  return tax\n}")
+      == refused(1, "<stdin>:2:10: `tax` isn't declared here")
+    expect run_command("list binary") == refused(1, "binary: it isn't UTF-8")
+  })
+}
+
+test "a wrong request exits with 2" with scenarios {
+  with_tool(() => {
+    expect run_command("list missing") == refused(2, "\"missing\": no such file or folder")
+    expect run_command("run menu tax 1") == refused(2, "the script has no function `tax`")
+    expect run_command("run menu split 1") == refused(2, "`split` takes 2 numbers, not 1")
+    expect run_command("run menu split 1 9223372036854775808").exit_code == 2
+    expect run_command("list menu --reach 1").exit_code == 2
+    expect run_command("list menu --stack 1").exit_code == 2
+    expect run_command("list menu --slots -1").exit_code == 2
+  })
+}
+
+test "a run that stops exits with 3, and says where" with scenarios {
+  with_tool(() => {
+    expect run_command("run menu split 5 0") == refused(3, "menu:14:16: division by zero")
+    expect run_command("run menu line_total 9223372036854775807 2 0")
+      == refused(3, "menu:5:20: the result doesn't fit in 64 bits")
+    expect run_command("run - f -9223372036854775808", input: "fn f(a) \{ return 1 + -a }")
+      == refused(3, "<stdin>:1:22: the result doesn't fit in 64 bits")
+    expect run_command("run - f --max-calls 50", input: "fn f() \{ return f() }")
+      == refused(3, "<stdin>:1:17: calls are nested more than 50 deep (see --max-calls)")
+    expect run_command("run - sum 3 --max-calls 3", input: sum)
+      == refused(3, "<stdin>:3:14: calls are nested more than 3 deep (see --max-calls)")
+  })
+}
+
+// needs
+
 test "needs prints each function's figures, for the code that list prints" with scenarios {
   with_tool(() => {
     expect run_command("needs menu") == printed([
@@ -129,8 +200,6 @@ test "needs prints each function's figures, for the code that list prints" with 
     expect run_command("needs menu --reach 2").stdout.contains("split stack 4 slots 1 calls 1\n")
   })
 }
-
-const sum = "fn sum(n) \{\n  if n == 0 \{ return 0 }\n  return n + sum(n - 1)\n}\n"
 
 test "needs judges each figure of a recursive function alone" with scenarios {
   script = sum + """
@@ -157,24 +226,7 @@ test "needs treats a file and its mistakes as list does" with scenarios {
   })
 }
 
-test "--slots refuses the whole script at its first function that needs more" with scenarios {
-  command = each("list menu", "needs menu", "run menu split 1000 3", "run menu missing")
-  with_tool(() => {
-    expect run_command("{command} --slots 0")
-      == refused(1, "menu:18:1: `toppings` needs 1 slot, but --slots is 0")
-    expect run_command("{command} --slots 2")
-      == refused(1, "menu:30:1: `bill` needs 3 slots, but --slots is 2")
-    expect run_command("{command} --slots 3") == run_command(command)
-  })
-}
-
-test "no number of slots is enough for an unbounded figure" with scenarios {
-  script = "  fn\nf(a, b, c) \{ return f(a - c - b + a, 1, 2) }"
-  with_tool(() => {
-    expect run_command("list - --reach 2 --slots 1000000", input: script)
-      == refused(1, "<stdin>:1:3: `f` needs unbounded slots, but --slots is 1000000")
-  })
-}
+// --stack
 
 test "--stack has a caller make room for a function that already fits" with scenarios {
   script = """
@@ -199,91 +251,6 @@ test "--stack fits recursion, and --slots judges the fitted code" with scenarios
       == refused(1, "<stdin>:1:1: `sum` needs unbounded slots, but --slots is 0")
     expect run_command("needs - --stack 20 --slots 5", input: sum)
       == refused(1, "<stdin>:1:1: `sum` needs unbounded slots, but --slots is 5")
-  })
-}
-
-const order = """
-  fn net(food, off, drink, tip) \{ return tip - food * off / 100 + drink }
-  fn order(food, tip) \{ return food + net(food, 10, 250, tip) }
-  """
-
-test "a script that needs too many slots gets the code for a smaller stack" with scenarios {
-  with_tool(() => {
-    expect run_command("needs - --stack 6 --slots 0", input: order)
-      == printed(["net stack 4 slots 0 calls 1", "order stack 5 slots 0 calls 2"])
-    for command in ["list -", "run - order 900 50 --trace"] {
-      expect run_command("{command} --stack 6 --slots 0", input: order)
-        == run_command("{command} --stack 5", input: order)
-    }
-  })
-}
-
-test "a script that's within its slots keeps its code" with scenarios {
-  with_tool(() => {
-    expect run_command("needs - --stack 6 --slots 1", input: order)
-      == printed(["net stack 6 slots 0 calls 1", "order stack 6 slots 1 calls 2"])
-  })
-}
-
-test "no --stack counts as larger than any" with scenarios {
-  script = """
-    fn f(a, b, c, d) \{
-      if 100 > b \{ a = d * 100 / (c - b) }
-      return d + d * 100 - (100 + b - (a - c))
-    }
-    """
-  option = each("", "--stack 7", "--stack 17", "--stack {Int.max_value()}")
-  with_tool(() => {
-    expect run_command("needs - --slots 0 {option}", input: script)
-      == printed(["f stack 6 slots 0 calls 1"])
-  })
-}
-
-test "a value isn't stored for a variable that isn't read" with scenarios {
-  script = "fn f(food, tip) \{ let total, old_tip = food + 50, tip  return total }\n"
-  with_tool(() => {
-    expect run_command("needs - --stack 2 --slots 0", input: script)
-      == printed(["f stack 2 slots 0 calls 1"])
-  })
-}
-
-test "an assignment's row leaves out a variable that isn't read" with scenarios {
-  script = """
-    fn f(food, tip) \{
-      let total, old_tip = food + 50, tip
-      return total
-    }
-    """
-  with_tool(() => {
-    expect run_command("list - --stack 2", input: script) == printed([
-      "   1  f:                     [food _]",
-      "   2    drop                 [food]",
-      "   2    push 50              [food 50]",
-      "   2    add                  [(food+50)]",
-      "   2    ; total = (food+50)  [total]",
-      "   3    ret                  [total]",
-      "      ; 4 instructions, with 0 copies, 0 swaps, 0 stores, 0 loads",
-    ])
-  })
-}
-
-test "variables that a loop only swaps count as read, unless another assignment is unread"
-    with scenarios {
-  script = """
-    fn f(a, b, n) \{ while n \{ a, b, n = b, a, n - 1 }  return 0 }
-    fn g(a, b, n) \{ let c = 1  while n \{ a, b, n = b, a, n - 1 }  return 0 }
-    """
-  with_tool(() => {
-    expect run_command("needs - --stack 3", input: script)
-      == printed(["f stack 3 slots 1 calls 1", "g stack 3 slots 0 calls 1"])
-  })
-}
-
-test "an operator whose answer isn't read can still stop a fitted run" with scenarios {
-  script = "fn f(food, guests) \{ let total, share = food + 50, food / guests  return total }\n"
-  with_tool(() => {
-    expect run_command("run - f 900 0 --stack 2", input: script)
-      == refused(3, "<stdin>:1:57: division by zero")
   })
 }
 
@@ -380,68 +347,115 @@ test "a refusal for the stack says which count is too high, and comes after any 
   })
 }
 
-test "a mistake in a script exits with 1" with scenarios {
+// --slots
+
+test "--slots refuses the whole script at its first function that needs more" with scenarios {
+  command = each("list menu", "needs menu", "run menu split 1000 3", "run menu missing")
   with_tool(() => {
-    expect run_command("list -", input: "fn f() \{\n  return tax\n}")
-      == refused(1, "<stdin>:2:10: `tax` isn't declared here")
-    expect run_command("list binary") == refused(1, "binary: it isn't UTF-8")
+    expect run_command("{command} --slots 0")
+      == refused(1, "menu:18:1: `toppings` needs 1 slot, but --slots is 0")
+    expect run_command("{command} --slots 2")
+      == refused(1, "menu:30:1: `bill` needs 3 slots, but --slots is 2")
+    expect run_command("{command} --slots 3") == run_command(command)
   })
 }
 
-test "a script may be empty, or have a byte-order mark and CR LF" with scenarios {
+test "no number of slots is enough for an unbounded figure" with scenarios {
+  script = "  fn\nf(a, b, c) \{ return f(a - c - b + a, 1, 2) }"
   with_tool(() => {
-    expect run_command("list -", input: "# nothing yet") == CommandResult {}
-    expect run_command("run - f", input: "\u{feff}fn f() \{\r\n return 1 # one\r\n}\r\n")
-      == printed(["1"])
+    expect run_command("list - --reach 2 --slots 1000000", input: script)
+      == refused(1, "<stdin>:1:3: `f` needs unbounded slots, but --slots is 1000000")
   })
 }
 
-test "text that follows a carriage return in a comment is a mistake" with scenarios {
-  message = "this carriage return doesn't end the line, so what follows it is still in the comment"
+const order = """
+  fn net(food, off, drink, tip) \{ return tip - food * off / 100 + drink }
+  fn order(food, tip) \{ return food + net(food, 10, 250, tip) }
+  """
+
+test "a script that needs too many slots gets the code for a smaller stack" with scenarios {
   with_tool(() => {
-    expect run_command("run - f 10", input: "fn f(a) \{ # member\r a = a - 5\n return a }\n")
-      == refused(1, "<stdin>:1:19: {message}")
-    expect run_command(
-      "needs - --stack 2",
-      input: "# Prices\rfn f(a, b, c) \{\r  return a + b + c\r}\r",
-    ) == refused(1, "<stdin>:1:9: {message}")
-    expect run_command("list -", input: "fn f() \{\r return tax }\r\n# é\r!")
-      == refused(1, "<stdin>:2:4: {message}")
+    expect run_command("needs - --stack 6 --slots 0", input: order)
+      == printed(["net stack 4 slots 0 calls 1", "order stack 5 slots 0 calls 2"])
+    for command in ["list -", "run - order 900 50 --trace"] {
+      expect run_command("{command} --stack 6 --slots 0", input: order)
+        == run_command("{command} --stack 5", input: order)
+    }
   })
 }
 
-test "a carriage return may come outside a comment, or at the end of one" with scenarios {
-  script = "# Prices\r\nfn f(a) \{ # member\r \t\r\n  a = a - 5\r  return a\r\n} # end\r"
+test "a script that's within its slots keeps its code" with scenarios {
   with_tool(() => {
-    expect run_command("run - f 10", input: script) == printed(["5"])
+    expect run_command("needs - --stack 6 --slots 1", input: order)
+      == printed(["net stack 6 slots 0 calls 1", "order stack 6 slots 1 calls 2"])
   })
 }
 
-test "a wrong request exits with 2" with scenarios {
+test "no --stack counts as larger than any" with scenarios {
+  script = """
+    fn f(a, b, c, d) \{
+      if 100 > b \{ a = d * 100 / (c - b) }
+      return d + d * 100 - (100 + b - (a - c))
+    }
+    """
+  option = each("", "--stack 7", "--stack 17", "--stack {Int.max_value()}")
   with_tool(() => {
-    expect run_command("list missing") == refused(2, "\"missing\": no such file or folder")
-    expect run_command("run menu tax 1") == refused(2, "the script has no function `tax`")
-    expect run_command("run menu split 1") == refused(2, "`split` takes 2 numbers, not 1")
-    expect run_command("run menu split 1 9223372036854775808").exit_code == 2
-    expect run_command("list menu --reach 1").exit_code == 2
-    expect run_command("list menu --stack 1").exit_code == 2
-    expect run_command("list menu --slots -1").exit_code == 2
+    expect run_command("needs - --slots 0 {option}", input: script)
+      == printed(["f stack 6 slots 0 calls 1"])
   })
 }
 
-test "a run that stops exits with 3, and says where" with scenarios {
+// Unread variables
+
+test "a value isn't stored for a variable that isn't read" with scenarios {
+  script = "fn f(food, tip) \{ let total, old_tip = food + 50, tip  return total }\n"
   with_tool(() => {
-    expect run_command("run menu split 5 0") == refused(3, "menu:14:16: division by zero")
-    expect run_command("run menu line_total 9223372036854775807 2 0")
-      == refused(3, "menu:5:20: the result doesn't fit in 64 bits")
-    expect run_command("run - f -9223372036854775808", input: "fn f(a) \{ return 1 + -a }")
-      == refused(3, "<stdin>:1:22: the result doesn't fit in 64 bits")
-    expect run_command("run - f --max-calls 50", input: "fn f() \{ return f() }")
-      == refused(3, "<stdin>:1:17: calls are nested more than 50 deep (see --max-calls)")
-    expect run_command("run - sum 3 --max-calls 3", input: sum)
-      == refused(3, "<stdin>:3:14: calls are nested more than 3 deep (see --max-calls)")
+    expect run_command("needs - --stack 2 --slots 0", input: script)
+      == printed(["f stack 2 slots 0 calls 1"])
   })
 }
+
+test "an assignment's row leaves out a variable that isn't read" with scenarios {
+  script = """
+    fn f(food, tip) \{
+      let total, old_tip = food + 50, tip
+      return total
+    }
+    """
+  with_tool(() => {
+    expect run_command("list - --stack 2", input: script) == printed([
+      "   1  f:                     [food _]",
+      "   2    drop                 [food]",
+      "   2    push 50              [food 50]",
+      "   2    add                  [(food+50)]",
+      "   2    ; total = (food+50)  [total]",
+      "   3    ret                  [total]",
+      "      ; 4 instructions, with 0 copies, 0 swaps, 0 stores, 0 loads",
+    ])
+  })
+}
+
+test "variables that a loop only swaps count as read, unless another assignment is unread"
+    with scenarios {
+  script = """
+    fn f(a, b, n) \{ while n \{ a, b, n = b, a, n - 1 }  return 0 }
+    fn g(a, b, n) \{ let c = 1  while n \{ a, b, n = b, a, n - 1 }  return 0 }
+    """
+  with_tool(() => {
+    expect run_command("needs - --stack 3", input: script)
+      == printed(["f stack 3 slots 1 calls 1", "g stack 3 slots 0 calls 1"])
+  })
+}
+
+test "an operator whose answer isn't read can still stop a fitted run" with scenarios {
+  script = "fn f(food, guests) \{ let total, share = food + 50, food / guests  return total }\n"
+  with_tool(() => {
+    expect run_command("run - f 900 0 --stack 2", input: script)
+      == refused(3, "<stdin>:1:57: division by zero")
+  })
+}
+
+// Shortening
 
 test "an operator on numbers is listed as its answer, in names too" with scenarios {
   script = """

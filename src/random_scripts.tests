@@ -1,5 +1,16 @@
-// Makes valid scripts with every kind of statement and many values live at once. All but those from
-// `calling_script` always finish.
+// Makes valid scripts from a seed. Choose one by what the test is about:
+//
+//   script                 anything: three large functions, with every kind of statement
+//   small_script           the reach: one small function that's on the verge of fitting
+//   plain_script           the order of values: one function with many simple results
+//   calling_script         calls and figures: short functions that call one another
+//   layered_script         --slots: formulas whose callers gain from their being fitted
+//   numeric_script         shortening: zeros, ones and ways to stop
+//   padded_script          shortening: `script`, with operators that are taken away
+//   with_unread_variables  trimming: a `small_script`, with assignments that nothing reads
+//
+// All but those from `calling_script` always finish. A test that runs one calls `f2`, which
+// `script`, `padded_script` and `numeric_script` have.
 import random
 import ./stages { lowered }
 
@@ -19,8 +30,8 @@ type Writer {
   padding: random.Rng? = none,  // apart from `rng`, so that padding changes nothing else
 }
 
-// The function to call is `f2`, which has this many parameters. It may call `f0` and `f1`, and the
-// three are written in any order.
+// Three functions with many values live at once. `f2` has this many parameters, and may call `f0`
+// and `f1`. They're written in any order.
 pub fn script(seed: Int, parameter_count: Int, max_width: Int = Int.max_value()) -> Text {
   written_by(Writer { rng: random.new(seed), max_width }, parameter_count)
 }
