@@ -1,5 +1,6 @@
 // What working out an expression does, before or after it's shortened. Only claims use this.
 import ./operators { ArithmeticError, Binary, fits }
+import ./short { Form, Part }
 import ./syntax { Condition, Expression, Link, Name }
 
 // Any numbers for the variables, and for what each call returns. A Name has its offset, so two
@@ -18,14 +19,7 @@ pub spec fn effect(expression: Expression, world: World) -> Effect {
   match expression {
     :number(number) => Effect { number, events: [] }
     :variable(name) => Effect { number: world.variables.get(name) else 0, events: [] }
-    :call(name, arguments) => {
-      passed = arguments.map(argument => effect(argument, world))
-      call = Event.called(name, passed.map(one => one.number))
-      Effect {
-        number: world.results.get(name) else 0,
-        events: passed.flat_map(one => one.events) + [call],
-      }
-    }
+    :call(name, arguments) => called(name, arguments.map(one => effect(one, world)), world)
     :unary(operator, offset, inner) => {
       operand = effect(inner, world)
       answered(operand.events, operator.exact(operand.number), offset)
@@ -33,11 +27,14 @@ pub spec fn effect(expression: Expression, world: World) -> Effect {
     :chain(first, links) => chained(effect(first, world), operations_of(links, world))
     :all_of(parts) => tested(effects_of(parts, world), stops_at: false)
     :any_of(parts) => tested(effects_of(parts, world), stops_at: true)
-    :among(before, value, after) => {
-      middle = effect(value, world)
-      events = events_of(before, world) + middle.events + events_of(after, world)
-      Effect { number: middle.number, events }
-    }
+  }
+}
+
+pub spec fn called(name: Name, passed: [Effect], world: World) -> Effect {
+  call = Event.called(name, passed.map(one => one.number))
+  Effect {
+    number: world.results.get(name) else 0,
+    events: passed.flat_map(one => one.events) + [call],
   }
 }
 
@@ -73,10 +70,6 @@ pub spec fn tested(parts: [Effect], stops_at: Bool) -> Effect {
   Effect { number: if last.number != 0 { 1 } else { 0 }, events: earlier.events + last.events }
 }
 
-pub spec fn events_of(expressions: [Expression], world: World) -> [Event] {
-  expressions.flat_map(other => effect(other, world).events)
-}
-
 pub spec fn operations_of(links: [Link], world: World) -> [Operation] {
   links.map(link => Operation {
     operator: link.operator,
@@ -87,4 +80,43 @@ pub spec fn operations_of(links: [Link], world: World) -> [Operation] {
 
 pub spec fn effects_of(parts: [Condition], world: World) -> [Effect] {
   parts.map(part => effect(part.expression, world))
+}
+
+// Short forms
+
+pub spec fn short_effect(form: Form, world: World) -> Effect {
+  claim fits(result.number)
+
+  match form {
+    :number(number) => Effect { number, events: [] }
+    :variable(name) => Effect { number: world.variables.get(name) else 0, events: [] }
+    :call(name, arguments) => called(name, arguments.map(one => short_effect(one, world)), world)
+    :unary(operator, offset, inner) => {
+      operand = short_effect(inner, world)
+      answered(operand.events, operator.exact(operand.number), offset)
+    }
+    :chain(first, links) => chained(short_effect(first, world), short_operations(links, world))
+    :logical(connective, parts) => tested(short_effects(parts, world), connective.stops_at)
+    :among(before, value, after) => {
+      middle = short_effect(value, world)
+      events = events_of(before, world) + middle.events + events_of(after, world)
+      Effect { number: middle.number, events }
+    }
+  }
+}
+
+pub spec fn events_of(forms: [Form], world: World) -> [Event] {
+  forms.flat_map(form => short_effect(form, world).events)
+}
+
+pub spec fn short_operations(links: [short.Link], world: World) -> [Operation] {
+  links.map(link => Operation {
+    operator: link.operator,
+    offset: link.offset,
+    right: short_effect(link.operand, world),
+  })
+}
+
+pub spec fn short_effects(parts: [Part], world: World) -> [Effect] {
+  parts.map(part => short_effect(part.form, world))
 }

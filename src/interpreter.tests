@@ -113,7 +113,6 @@ fn Interpreter.value(
     }
     :all_of(parts) => bit(not @finds(false, parts, variables, is_needed))
     :any_of(parts) => bit(@finds(true, parts, variables, is_needed))
-    :among(_, _, _) => panic("only shortening makes this")
   }
 }
 
@@ -155,7 +154,6 @@ fn known(expression: Expression) -> Int? {
     }
     :all_of(parts) => bit(not (try known_parts(parts)).has(0))
     :any_of(parts) => bit((try known_parts(parts)).any(number => number != 0))
-    :among(_, _, _) => panic("only shortening makes this")
   }
 }
 
@@ -196,7 +194,6 @@ fn has_risk(expression: Expression) -> Bool {
     }
     :all_of(parts) => live_parts(parts, false).any(part => has_risk(part))
     :any_of(parts) => live_parts(parts, true).any(part => has_risk(part))
-    :among(_, _, _) => panic("only shortening makes this")
   }
 }
 

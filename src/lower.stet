@@ -1,6 +1,7 @@
 // Turns a syntax tree into blocks of steps, and reports the mistakes that the parser can't see.
 // Operators and calls stay in the order that they were written in, so the same one fails first.
 import ./flow { Action, Block, Operand, Role, Step, Variable }
+import ./short { Connective, Form, Part }
 import ./shorten
 import ./syntax { Condition, Expression, Guarded, Name, ScriptError, Statement }
 
@@ -201,8 +202,8 @@ fn Builder.assign(edit self, targets: [Variable], values: [Expression], offset: 
     fail ScriptError { offset, message }
   }
 
-  short = @shortened(values)
-  operands = if targets is [target] { [@operand(short[0], into: target)] } else { @operands(short) }
+  forms = @shortened(values)
+  operands = if targets is [target] { [@operand(forms[0], into: target)] } else { @operands(forms) }
 
   if operands != targets.map(target => Operand.variable(target)) {
     @add(Step { action: :assign, operands, targets, offset })
@@ -247,7 +248,7 @@ fn Builder.repeat(edit self, guarded: Guarded, offset: Size) {
 
 // Expressions
 
-fn Builder.shortened(self, expressions: [Expression]) -> List<Expression> {
+fn Builder.shortened(self, expressions: [Expression]) -> List<Form> {
   for expression in expressions { @look_over(expression) }
   shorten.all(expressions)
 }
@@ -267,7 +268,6 @@ fn Builder.look_over(self, expression: Expression) {
       for link in links { @look_over(link.operand) }
     }
     :all_of(parts) | :any_of(parts) => for part in parts { @look_over(part.expression) }
-    :among(_, _, _) => panic("it hasn't been shortened yet")
   }
 }
 
@@ -277,13 +277,12 @@ fn Builder.test(edit self, condition: Condition) -> Outcomes {
   @branch_on(shorten.shortened(condition.expression), condition.offset)
 }
 
-fn Builder.branch_on(edit self, expression: Expression, offset: Size) -> Outcomes {
-  match expression {
+fn Builder.branch_on(edit self, form: Form, offset: Size) -> Outcomes {
+  match form {
     :unary(:is_zero, _, inner) => @branch_on(inner, offset).negated()
-    :all_of(parts) => @test_until_no(parts, part => part)
-    :any_of(parts) => @test_until_no(parts, part => part.negated()).negated()
+    :logical(connective, parts) => @test_in_turn(connective, parts)
     else => {
-      block = @end(:branch(0, 0), [@operand(expression)], offset)
+      block = @end(:branch(0, 0), [@operand(form)], offset)
       Outcomes { yes: [Exit { block }], no: [Exit { block, is_yes: false }] }
     }
   }
@@ -291,31 +290,27 @@ fn Builder.branch_on(edit self, expression: Expression, offset: Size) -> Outcome
 
 fn Outcomes.negated(take self) -> Outcomes { Outcomes { yes: @no, no: @yes } }
 
-// Tests each part in turn, for as long as its outcome, once adjusted, is yes.
-fn Builder.test_until_no(
-  edit self,
-  parts: [Condition],
-  adjust: fn(Outcomes) -> Outcomes,
-) -> Outcomes {
+// An `and` goes on for as long as its parts say yes. An `or` is the same, with yes and no
+// exchanged.
+fn Builder.test_in_turn(edit self, connective: Connective, parts: [Part]) -> Outcomes {
   var all = Outcomes {}
   for part in parts {
     @begin(:next_test, all.yes)
-    outcomes = adjust(@branch_on(part.expression, part.offset))
+    tested = @branch_on(part.form, part.offset)
+    outcomes = if connective.stops_at { tested.negated() } else { tested }
     all.yes = outcomes.yes
     all.no.append(outcomes.no)
   }
 
-  all
+  if connective.stops_at { all.negated() } else { all }
 }
 
-fn Builder.operands(edit self, expressions: [Expression]) -> List<Operand> {
-  expressions.map(expression => @operand(expression))
-}
+fn Builder.operands(edit self, forms: [Form]) -> List<Operand> { forms.map(form => @operand(form)) }
 
-// Adds the steps that work out a shortened expression. If its value takes a step, that writes
-// `into` or a new temporary.
-fn Builder.operand(edit self, expression: Expression, into: Variable? = none) -> Operand {
-  match expression {
+// Adds the steps that work out a short form. If its value takes a step, that writes `into` or a new
+// temporary.
+fn Builder.operand(edit self, form: Form, into: Variable? = none) -> Operand {
+  match form {
     :number(number) => :number(number)
     :variable(name) => :variable(@look_up(name))
     :call(name, arguments) => {
@@ -338,11 +333,8 @@ fn Builder.operand(edit self, expression: Expression, into: Variable? = none) ->
 
       left
     }
-    :all_of(parts) => @truth(@test_until_no(parts, part => part), into, "and", parts[0].offset)
-    :any_of(parts) => {
-      outcomes = @test_until_no(parts, part => part.negated()).negated()
-      @truth(outcomes, into, "or", parts[0].offset)
-    }
+    :logical(connective, parts) =>
+      @truth(@test_in_turn(connective, parts), into, connective.word, parts[0].offset)
     :among(before, inner, after) => {
       _ = @operands(before)
 
@@ -393,6 +385,6 @@ fn Builder.callee(self, name: Name, argument_count: Size, result_count: Size) ->
 }
 
 // Works out the arguments, and returns the step that makes the call, without its targets.
-fn Builder.call(edit self, name: Name, callee: Size, arguments: [Expression]) -> Step {
+fn Builder.call(edit self, name: Name, callee: Size, arguments: [Form]) -> Step {
   Step { action: :call(callee), operands: @operands(arguments), offset: name.offset }
 }

@@ -16,7 +16,6 @@ fn grouped(expression: Expression) -> Text {
     }
     :all_of(parts) => "({parts.map(part => grouped(part.expression)).join(" and ")})"
     :any_of(parts) => "({parts.map(part => grouped(part.expression)).join(" or ")})"
-    :among(_, _, _) => panic("only shortening makes this")
   }
 }
 

@@ -2,91 +2,94 @@
 // Whatever could stop a run stays, in its order: `1 / 0`, and the division in `a / b * 0`.
 import ./effects {
   Effect, Operation, World, applied, answered, chained, effect, effects_of, events_of,
-  operations_of, tested,
+  operations_of, short_effect, short_effects, short_operations, tested,
 }
 import ./operators { Binary, Unary, fits }
-import ./syntax { Condition, Expression, Link }
+import ./short { Connective, Form, Link, Part }
+import ./syntax { Condition, Expression }
 
 // A short form that's being built. `before` and `after` are only worked out since they could stop
 // the run, so they don't keep `value` from counting as a number.
-data Short { before: List<Expression> = [], value: Expression, after: List<Expression> = [] }
+data Draft { before: List<Form> = [], value: Form, after: List<Form> = [] }
 
-spec fn Short.effect(self, world: World) -> Effect {
+spec fn Draft.effect(self, world: World) -> Effect {
   Effect {
-    number: effect(@value, world).number,
-    events: events_of(@before, world) + effect(@value, world).events + events_of(@after, world),
+    number: short_effect(@value, world).number,
+    events: events_of(@before, world)
+      + short_effect(@value, world).events
+      + events_of(@after, world),
   }
 }
 
-pub fn shortened(expression: Expression) -> Expression {
+pub fn shortened(expression: Expression) -> Form {
   // It gives the same number, with the same calls and errors in the same order.
-  claim every world: World { effect(result, world) == effect(expression, world) }
+  claim every world: World { short_effect(result, world) == effect(expression, world) }
 
-  Short.of(expression).whole()
+  Draft.of(expression).whole()
 }
 
-pub fn all(expressions: [Expression]) -> List<Expression> {
+pub fn all(expressions: [Expression]) -> List<Form> {
   claim every world: World {
-    result.map(short => effect(short, world)) == expressions.map(long => effect(long, world))
+    result.map(form => short_effect(form, world)) == expressions.map(long => effect(long, world))
   }
 
   expressions.map(expression => shortened(expression))
 }
 
-fn Short.of(expression: Expression) -> Short {
+fn Draft.of(expression: Expression) -> Draft {
   claim every world: World { result.effect(world) == effect(expression, world) }
 
   match expression {
-    :number(_) | :variable(_) => Short { value: expression }
-    :call(name, arguments) => Short { value: :call(name, all(arguments)) }
-    :unary(operator, offset, inner) => Short.of(inner).under(operator, offset)
+    :number(number) => Draft { value: :number(number) }
+    :variable(name) => Draft { value: :variable(name) }
+    :call(name, arguments) => Draft { value: :call(name, all(arguments)) }
+    :unary(operator, offset, inner) => Draft.of(inner).under(operator, offset)
     :chain(first, links) => {
-      var left = Short.of(first)
+      var left = Draft.of(first)
       for at, link in links {
         invariant every world: World {
           left.effect(world) == chained(effect(first, world), operations_of(links[..at], world))
         }
 
-        left = left.joined(link.operator, link.offset, Short.of(link.operand))
+        left = left.joined(link.operator, link.offset, Draft.of(link.operand))
       }
 
       left
     }
-    :all_of(parts) => Short.of_parts(parts, stops_at: false)
-    :any_of(parts) => Short.of_parts(parts, stops_at: true)
-    :among(_, _, _) => panic("an expression is only shortened once")
+    :all_of(parts) => Draft.of_parts(:all_of, parts)
+    :any_of(parts) => Draft.of_parts(:any_of, parts)
   }
 }
 
-fn Short.whole(take self) -> Expression {
-  claim every world: World { effect(result, world) == (old self).effect(world) }
+fn Draft.whole(take self) -> Form {
+  claim every world: World { short_effect(result, world) == (old self).effect(world) }
 
   if @before.is_empty() and @after.is_empty() { @value } else { :among(@before, @value, @after) }
 }
 
 // The number that a short form counts as, if any.
-fn known(short: Expression) -> Int? {
+fn known(form: Form) -> Int? {
   claim if result is some(number) {
-    every world: World { effect(short, world).number == number }
+    every world: World { short_effect(form, world).number == number }
   }
 
-  match short {
+  match form {
     :number(number) | :among(_, :number(number), _) => number
     else => none
   }
 }
 
-fn Short.under(take self, operator: Unary, offset: Size) -> Short {
+fn Draft.under(take self, operator: Unary, offset: Size) -> Draft {
   claim every world: World {
     operand = (old self).effect(world)
     result.effect(world) == answered(operand.events, operator.exact(operand.number), offset)
   }
 
   if @value is :number(number) and (operator.apply(number) catch _ { none }) is some(answer) {
-    return Short { ..self, value: :number(answer) }
+    return Draft { ..self, value: :number(answer) }
   }
 
-  Short { value: :unary(operator, offset, @whole()) }
+  Draft { value: :unary(operator, offset, @whole()) }
 }
 
 // What can stand in for an operator's answer.
@@ -114,31 +117,32 @@ fn shortcut(operator: Binary, left: Int?, right: Int?) -> Shortcut? {
 }
 
 // However long a chain is, its short form stays flat, and each operator only adds to its lists.
-fn Short.joined(take self, operator: Binary, offset: Size, take right: Short) -> Short {
+fn Draft.joined(take self, operator: Binary, offset: Size, take right: Draft) -> Draft {
   claim every world: World {
     operation = Operation { operator, offset, right: (old right).effect(world) }
     result.effect(world) == applied((old self).effect(world), operation)
   }
 
   match shortcut(operator, known(@value), known(right.value)) {
-    some(:number(number)) => Short { before: @risks() + right.risks(), value: :number(number) }
-    some(:left) => Short { before: @before, value: @value, after: @after + right.risks() }
-    some(:right) => Short {
+    some(:number(number)) => Draft { before: @risks() + right.risks(), value: :number(number) }
+    some(:left) => Draft { before: @before, value: @value, after: @after + right.risks() }
+    some(:right) => Draft {
       before: @risks() + right.before,
       value: right.value,
       after: right.after,
     }
     none => {
-      operand = Short { before: @after + right.before, value: right.value, after: right.after }
+      operand = Draft { before: @after + right.before, value: right.value, after: right.after }
       link = Link { operator, offset, operand: operand.whole() }
-      Short { before: @before, value: extended(@value, link) }
+      Draft { before: @before, value: extended(@value, link) }
     }
   }
 }
 
-fn extended(take left: Expression, take link: Link) -> Expression {
+fn extended(take left: Form, take link: Link) -> Form {
   claim every world: World {
-    effect(result, world) == applied(effect(old left, world), operations_of([old link], world)[0])
+    short_effect(result, world)
+      == applied(short_effect(old left, world), short_operations([old link], world)[0])
   }
 
   match take left {
@@ -147,92 +151,80 @@ fn extended(take left: Expression, take link: Link) -> Expression {
   }
 }
 
-// Shortens an `and`, which stops at a part that's false, or an `or`. They group from the left, so
-// only the numbers at the start are merged.
-fn Short.of_parts(parts: [Condition], stops_at: Bool) -> Short {
+// `and` and `or` group from the left, so only the numbers at the start are merged.
+fn Draft.of_parts(connective: Connective, parts: [Condition]) -> Draft {
   require parts.size >= 2
   claim every world: World {
-    result.effect(world) == tested(effects_of(parts, world), stops_at)
+    result.effect(world) == tested(effects_of(parts, world), connective.stops_at)
   }
 
-  var left = Short.of(parts[0].expression), rest = List<Condition>()
+  stops_at = connective.stops_at
+  var left = Draft.of(parts[0].expression), rest = List<Part>()
   for at in 1..parts.size {
     invariant every world: World {
-      tested([left.effect(world)] + effects_of(rest, world), stops_at)
+      tested([left.effect(world)] + short_effects(rest, world), stops_at)
         == tested(effects_of(parts[..at], world), stops_at)
     }
 
     invariant at == 1 or not rest.is_empty() or left.value is :number(0 | 1)
 
     part = parts[at]
-    right = Short.of(part.expression)
+    right = Draft.of(part.expression)
     if rest.is_empty() and known(left.value) is some(first) and known(right.value) is some(second) {
       left = if (first != 0) == stops_at {
-        Short { before: left.risks(), value: truth(first) }
+        Draft { before: left.risks(), value: truth(first) }
       } else {
-        Short { before: left.risks() + right.risks(), value: truth(second) }
+        Draft { before: left.risks() + right.risks(), value: truth(second) }
       }
     } else {
-      rest.push(Condition { offset: part.offset, expression: right.whole() })
+      rest.push(Part { offset: part.offset, form: right.whole() })
     }
   }
 
   if rest.is_empty() { return left }
-  rest.insert(0, Condition { offset: parts[0].offset, expression: left.whole() })
-  Short { value: logical(rest, stops_at) }
+  rest.insert(0, Part { offset: parts[0].offset, form: left.whole() })
+  Draft { value: :logical(connective, rest) }
 }
 
-fn logical(take parts: List<Condition>, stops_at: Bool) -> Expression {
-  claim every world: World {
-    effect(result, world) == tested(effects_of(old parts, world), stops_at)
-  }
-
-  if stops_at { :any_of(parts) } else { :all_of(parts) }
-}
-
-fn truth(number: Int) -> Expression {
+fn truth(number: Int) -> Form {
   :number(if number != 0 { 1 } else { 0 })
 }
 
 // What still has to be worked out, in order, if the value isn't needed.
-fn Short.risks(take self) -> List<Expression> {
+fn Draft.risks(take self) -> List<Form> {
   claim every world: World { events_of(result, world) == (old self).effect(world).events }
 
   @before + risks_in(@value) + @after
 }
 
-fn risks_in(short: Expression) -> List<Expression> {
-  claim every world: World { events_of(result, world) == effect(short, world).events }
+fn risks_in(form: Form) -> List<Form> {
+  claim every world: World { events_of(result, world) == short_effect(form, world).events }
 
-  match short {
+  match form {
     :number(_) | :variable(_) => []
-    :call(_, _) | :unary(:negate, _, _) => [short]
+    :call(_, _) | :unary(:negate, _, _) => [form]
     :unary(:is_zero, _, inner) => risks_in(inner)
     :chain(first, links) => risks_in_chain(first, links)
-    :all_of(parts) => risks_in_parts(parts, stops_at: false)
-    :any_of(parts) => risks_in_parts(parts, stops_at: true)
+    :logical(connective, parts) => risks_in_parts(connective, parts)
     :among(before, value, after) => before + risks_in(value) + after
   }
 }
 
 // The last operator that could stop the run needs all that's on its left.
-fn risks_in_chain(first: Expression, links: [Link]) -> List<Expression> {
+fn risks_in_chain(first: Form, links: [Link]) -> List<Form> {
   claim every world: World {
-    events_of(result, world) == chained(effect(first, world), operations_of(links, world)).events
+    events_of(result, world)
+      == chained(short_effect(first, world), short_operations(links, world)).events
   }
 
   last = links.find_last_where(link => can_stop(link.operator, known(link.operand)))
   kept = if last is some(at) { at + 1 } else { 0 }
-  var risks: List<Expression> = if kept == 0 {
-    risks_in(first)
-  } else {
-    [:chain(first, links[..kept])]
-  }
+  var risks: List<Form> = if kept == 0 { risks_in(first) } else { [:chain(first, links[..kept])] }
 
   for at in kept..links.size {
     invariant every world: World {
       events_of(risks, world)
-        == chained(effect(first, world), operations_of(links[..at], world)).events
+        == chained(short_effect(first, world), short_operations(links[..at], world)).events
     }
 
     risks.append(risks_in(links[at].operand))
@@ -242,23 +234,21 @@ fn risks_in_chain(first: Expression, links: [Link]) -> List<Expression> {
 }
 
 // A later part only runs if those before it say so, so they're needed too.
-fn risks_in_parts(parts: [Condition], stops_at: Bool) -> List<Expression> {
+fn risks_in_parts(connective: Connective, parts: [Part]) -> List<Form> {
   claim every world: World {
-    events_of(result, world) == tested(effects_of(parts, world), stops_at).events
+    events_of(result, world) == tested(short_effects(parts, world), connective.stops_at).events
   }
 
   for last in reverse 1..parts.size {
     invariant every world: World {
-      tested(effects_of(parts[..last], world), stops_at).events
-        == tested(effects_of(parts, world), stops_at).events
+      tested(short_effects(parts[..last], world), connective.stops_at).events
+        == tested(short_effects(parts, world), connective.stops_at).events
     }
 
-    if not risks_in(parts[last].expression).is_empty() {
-      return [logical(parts[..=last], stops_at)]
-    }
+    if not risks_in(parts[last].form).is_empty() { return [:logical(connective, parts[..=last])] }
   }
 
-  risks_in(parts[0].expression)
+  risks_in(parts[0].form)
 }
 
 // Whether the operator could overflow or divide by zero. `right` is none unless it's a number.

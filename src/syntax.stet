@@ -14,9 +14,6 @@ pub type Expression =
   | chain(Expression, List<Link>)  // worked out from left to right
   | all_of(List<Condition>)        // a and b and c
   | any_of(List<Condition>)        // a or b or c
-  // Only shortening makes this. It's the value in the middle, but the others are worked out too,
-  // since they could stop the run.
-  | among(before: List<Expression>, Expression, after: List<Expression>)
 
 pub data Link { operator: Binary, offset: Size, operand: Expression }
 
