@@ -7,7 +7,9 @@ import ./machine { Frame }
 const instruction_width = 22
 
 // Returns a routine's lines, each with its line in the script, and then a count of its moves.
-pub fn list(program: Program, routine: Routine, script: LineIndex) -> Text {
+pub fn list(checked: Checked, index: Size, script: LineIndex) -> Text {
+  program = checked.program
+  routine = program.routines[index]
   var text = ""
   for at, line in routine.lines {
     instruction = if line.instruction is :rename {

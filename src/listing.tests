@@ -30,7 +30,7 @@ fn seeds(count: Size) -> List<Int> { List.filled_by(count, seed => Int(seed)) }
 // Returns false if there was nothing to compare, since the script stops at an error.
 fn compare_run(script: Str, arguments: [Int], reach: Reach, stack: StackLimit? = none) -> Bool {
   checked = compiler.compile(script, reach, Limits { stack })
-  listing = listing_of(checked.program, script)
+  listing = listing_of(checked, script)
   height = stack else Int.max_value()
   expected = terminal.run(script, listing, reach, "f2", arguments, height) catch Stopped(_) {
     return false
@@ -72,8 +72,8 @@ test "operators that are taken away leave no mark on a listing" {
   for seed in 0..30 {
     (plain, padded) = (random_scripts.script(seed, 3), random_scripts.padded_script(seed, 3))
     expect padded.size > plain.size
-    expect listing_of(compiler.compile(padded, 8).program, padded)
-      == listing_of(compiler.compile(plain, 8).program, plain)
+    expect listing_of(compiler.compile(padded, 8), padded)
+      == listing_of(compiler.compile(plain, 8), plain)
   }
 }
 
@@ -102,7 +102,7 @@ test "each row has the line of the script that it comes from" {
   for seed in 0..10 {
     script = random_scripts.script(seed, 3)
     lines = script.lines()
-    for row in listing_of(compiler.compile(script, 1000).program, script).lines() {
+    for row in listing_of(compiler.compile(script, 1000), script).lines() {
       (numbered, some(_)) = row.cut('[') else continue
       words = numbered.words().map(word => "{word}")
       line = lines[(words[0].to_int() else panic("no line number")) - 1]
@@ -113,7 +113,7 @@ test "each row has the line of the script that it comes from" {
 
 test "a summary counts the rows above it" (seed: Int) {
   script = random_scripts.small_script(seed)
-  rows = listing_of(compiler.compile(script, 2).program, script).lines().map(row => "{row}")
+  rows = listing_of(compiler.compile(script, 2), script).lines().map(row => "{row}")
   words = rows[..rows.size - 1].filter_map(row => row.words().get(1).map(word => "{word}"))
   total = words.count(word => word != ";" and not word.ends_with(":"))
   moves = ["dup", "swap", "store", "load"].map(move => words.count(word => word == move))
@@ -127,31 +127,31 @@ test "the mnemonics are the ones that README.md gives" {
 
 test "slots and assignments are shown" {
   script = "fn f(a, b, c) \{ let d = b  return a - c - d + a, 7 }"
-  listing = listing_of(compiler.compile(script, 2).program, script)
+  listing = listing_of(compiler.compile(script, 2), script)
   expect listing.contains("store m0             [a b]  m0:c\n")
   expect listing.contains("; d = b              [a d]  m0:c\n")
 }
 
 test "an assignment's row leaves out the variables that aren't read" {
   script = "fn f(a, b) \{ let c, unread = -a, a / b  b = c  return c }"
-  listing = listing_of(compiler.compile(script, 4).program, script)
+  listing = listing_of(compiler.compile(script, 4), script)
   expect listing.contains("; c = (-a) ") and listing.count(" = ") == 1 and listing.contains(" div ")
 }
 
 test "a dropped `and` still has its rows, since the script doesn't assign it" {
   script = "fn f(a, b) \{ return (a and 7 / b) * 0 }"
-  expect listing_of(compiler.compile(script, 4).program, script).count("; and$3 = ") == 2
+  expect listing_of(compiler.compile(script, 4), script).count("; and$3 = ") == 2
 }
 
 test "two calls' results have different names, and no label has a function's name" {
   script = "fn end1(n) \{ if n \{ n = end1(n - 1) + end1(0) }  return n }"
-  listing = listing_of(compiler.compile(script, 4).program, script)
+  listing = listing_of(compiler.compile(script, 4), script)
   expect listing.contains("[end1$2 end1$3]")
   expect listing.contains("jz .end1 ") and listing.contains("call end1 ")
 }
 
 test "a variable called `_` isn't listed as a value that won't be used" {
   script = "fn f(_, unused) \{ return -_ }"
-  listing = listing_of(compiler.compile(script, 4).program, script)
+  listing = listing_of(compiler.compile(script, 4), script)
   expect listing.contains("[_$0 _]") and listing.contains("[(-_$0)]")
 }

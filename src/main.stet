@@ -40,49 +40,20 @@ Options is cli.Cli {
 
 Run is cli.Cli { file as "FILE", function as "FUNCTION", numbers as "NUMBER" }
 
-// All code that's listed or run was compiled from the script that was read, and has passed the
-// check for the reach that the command line gave.
-claim before listing.list(program, routine, _) {
-  check.is_right(program)
-    and program.routines.has(routine)
-    and (any Script.read(_) returned script {
-      any compiler.compile(text, _, _) returned checked {
-        text == script.text and checked.program == program
-      }
-    })
-    and any cli.read<Options>(_, _, _, _, _) returned options { program.reach == options.reach }
-}
-
-claim before machine.run(checked, _, _, _, _) {
+// Every command's promise: its code was compiled from the script that was read, has passed the
+// check for the command line's reach, and keeps within the command line's limits.
+spec fn is_as_asked(checked: Checked) -> Bool {
   (any Script.read(_) returned script { compiler.compile(script.text, _, _) returned checked })
-    and any cli.read<Options>(_, _, _, _, _) returned options {
-      checked.program.reach == options.reach
-    }
-}
-
-// What `needs` prints is about such code too.
-claim before listing.needs_rows(checked) {
-  (any Script.read(_) returned script { compiler.compile(script.text, _, _) returned checked })
+    and check.is_right(checked.program)
     and any cli.read<Options>(_, _, _, _, _) returned options {
       checked.program.reach == options.reach
         and compiler.keeps_within(checked, options.stack, options.slots)
     }
 }
 
-// Code is only listed or run if the whole script keeps within the command line's limits.
-claim before listing.list(program, _, _) {
-  any compiler.compile(_, _, _) returned checked {
-    checked.program == program and any cli.read<Options>(_, _, _, _, _) returned options {
-      compiler.keeps_within(checked, options.stack, options.slots)
-    }
-  }
-}
-
-claim before machine.run(checked, _, _, _, _) {
-  any cli.read<Options>(_, _, _, _, _) returned options {
-    compiler.keeps_within(checked, options.stack, options.slots)
-  }
-}
+claim before listing.list(checked, _, _) { is_as_asked(checked) }
+claim before machine.run(checked, _, _, _, _) { is_as_asked(checked) }
+claim before listing.needs_rows(checked) { is_as_asked(checked) }
 
 // What's run is the function that the command line names, on its numbers.
 claim before machine.run(checked, routine, numbers, max_calls, _) {
@@ -132,9 +103,9 @@ fn Script.compile(self, options: Options) -> Checked {
 fn list(script: Script, options: Options) {
   checked = script.compile(options)
   lines = LineIndex.new(script.text)
-  for at, routine in checked.program.routines {
+  for at in 0..checked.program.routines.size {
     if at > 0 { Console.print("") }
-    Console.print(listing.list(checked.program, routine, lines))
+    Console.print(listing.list(checked, at, lines))
   }
 }
 

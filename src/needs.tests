@@ -47,7 +47,7 @@ test "slots are unbounded if a function on the way round has one, and not if it 
 }
 
 fn expect_tallied(checked: Checked, script: Str) {
-  expect listing.needs_rows(checked) == tally.needs_rows(listing_of(checked.program, script))
+  expect listing.needs_rows(checked) == tally.needs_rows(listing_of(checked, script))
 }
 
 test "the figures are what a random script's listing adds up to" {

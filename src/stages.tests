@@ -1,6 +1,7 @@
 // Takes a script as far through the compiler as a test needs.
 import scan { LineIndex }
-import ./code { Instruction, Move, Program, Reach }
+import ./check { Checked }
+import ./code { Instruction, Move, Reach }
 import ./compiler
 import ./flow
 import ./limits { Limits }
@@ -26,8 +27,9 @@ pub fn instructions(
   compiler.compile(script, reach, limits).program.routines[0].lines.map(line => line.instruction)
 }
 
-pub fn listing_of(program: Program, script: Str) -> Text {
-  program.routines.map(routine => listing.list(program, routine, LineIndex.new(script))).join("\n")
+pub fn listing_of(checked: Checked, script: Str) -> Text {
+  lines = LineIndex.new(script)
+  List.filled_by(checked.program.routines.size, at => listing.list(checked, at, lines)).join("\n")
 }
 
 // Runs the script's first function.
