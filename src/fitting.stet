@@ -19,7 +19,8 @@ pub fn fit(take unfitted: List<Routine>, reach: Reach, limits: Limits) -> List<R
 
   max_slots = limits.slots else return for_stack(unfitted, reach, limits.stack)
   fitted = for_stack(unfitted, reach, limits.stack)
-  if needs.measure(fitted).all(needs => needs.slots.is_within(max_slots)) { return fitted }
+  slots = needs.figures(:slots, fitted, needs.call_groups(fitted))
+  if slots.all(figure => figure.is_within(max_slots)) { return fitted }
 
   // If no smaller stack will do either, the script is refused with the figures of this code.
   for_smaller_stack(unfitted, reach, limits.stack, max_slots) else fitted

@@ -56,7 +56,8 @@ pub fn call_groups(routines: [Routine]) -> List<List<Int>> {
   calls.strongly_connected_components().to_lists()
 }
 
-fn figures(resource: Resource, routines: [Routine], groups: [List<Int>]) -> List<Figure> {
+// Returns each routine's figure for one resource.
+pub fn figures(resource: Resource, routines: [Routine], groups: [List<Int>]) -> List<Figure> {
   var known = List<Figure?>.filled(routines.size, none)
   for group in groups { _ = resource.record(routines, group, edit known) }
   known.map(figure => figure else panic("each routine is in a group"))

@@ -19,6 +19,11 @@ pub fn StepPlan.has_freed(self, variable: Variable, move: Size) -> Bool {
 
 pub data BlockPlan { start: Arrangement, steps: List<StepPlan> = [] }
 
+// How the values are arranged after the steps that have been planned so far.
+pub fn BlockPlan.end(self) -> read Arrangement {
+  if @steps.is_empty() { @start } else { @steps[@steps.size - 1].after }
+}
+
 pub data Plan { blocks: List<BlockPlan>, unread: UnreadTargets = Map() }
 
 // An estimate of what the moves cost in one call.

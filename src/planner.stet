@@ -27,14 +27,13 @@ pub fn plan_for(problem: Problem, choices: Choices) -> Plan {
 
 fn Planner.plan_block(edit self, index: Size) {
   block = @problem.function.blocks[index]
-  var now = @enter(index)
-  @blocks.push(BlockPlan { start: now })
+  var planned = BlockPlan { start: @enter(index) }
   for at in 0..block.steps.size {
-    planned = step_planner.plan_step(@problem, @choices, Position { block: index, step: at }, now)
-    now = planned.after
-    @blocks[index].steps.push(planned)
+    position = Position { block: index, step: at }
+    planned.steps.push(step_planner.plan_step(@problem, @choices, position, planned.end()))
   }
 
+  @blocks.push(planned)
   for successor in block.successors() {
     if successor > index {
       @entrances[successor].push(index)
@@ -90,8 +89,7 @@ fn Planner.cheapest_meeting(self, block: Size) -> Arrangement {
 
 // How the values that `to` needs are arranged at the end of `from`.
 fn Planner.arrival(self, from: Size, to: Size) -> Arrangement {
-  steps = @blocks[from].steps
-  @problem.narrowed(steps[steps.size - 1].after, to)
+  @problem.narrowed(@blocks[from].end(), to)
 }
 
 fn Planner.crossing(self, from: Size, to: Size, start: Arrangement) -> List<Move> {

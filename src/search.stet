@@ -155,8 +155,7 @@ fn Search.crowded_variables(self, blocks: [Size]) -> List<Variable> {
 // values within reach on top.
 fn Search.rearrange_loop(edit self, test: Size, last: Size) {
   if @is_spent() { return }
-  steps = @best.blocks[last].steps
-  @start_loop_with(test, @problem.narrowed(steps[steps.size - 1].after, test))
+  @start_loop_with(test, @problem.narrowed(@best.blocks[last].end(), test))
 
   for depth in 2..=min(@best.blocks[test].start.stack.size, @problem.reach) {
     if @is_spent() { return }

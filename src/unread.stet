@@ -131,8 +131,7 @@ pub fn Trimmed.restored(self, take plan: Plan) -> Plan {
   for index, edit block in plan.blocks {
     for planned in replace(edit block.steps, []) {
       while @cuts.removed.has(Position { block: index, step: block.steps.size }) {
-        now = block.steps.last()?.after else block.start
-        block.steps.push(StepPlan { moves: [], after: now })
+        block.steps.push(StepPlan { moves: [], after: block.end() })
       }
 
       block.steps.push(planned)
