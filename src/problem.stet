@@ -20,7 +20,7 @@ pub data Problem {
 }
 
 pub fn Problem.new(trimmed: Trimmed, reach: Reach, take room: Room? = none) -> Problem {
-  function = trimmed.function
+  function = trimmed.function()
   liveness = trimmed.liveness
   Problem { function, reach, room, liveness, stagings: staging.stagings(function, liveness) }
 }

@@ -7,16 +7,17 @@ import ./plan { Plan, StepPlan }
 
 // A function as the planner sees it. None of its assignments is to an unread variable of the
 // script's. One may still give an `and` or an `or` its 1 or 0, though that's then multiplied by 0.
-pub type Trimmed {
-  pub readonly function: flow.Function,
-  pub readonly liveness: Liveness,
-  cuts: Cuts = Cuts {},
-}
+pub type Trimmed { source: read flow.Function, cuts: Cuts?, pub readonly liveness: Liveness }
 
-// These go by the original function's positions.
+// What's left of a function, and what was cut at each of its original positions.
 type Cuts {
+  rest: flow.Function,
   unread: UnreadTargets = Map(),
   removed: Set<Position> = Set(),  // the assignments of which nothing is left
+}
+
+pub fn Trimmed.function(self) -> read flow.Function {
+  if @cuts is some(cuts) { cuts.rest } else { @source }
 }
 
 // A function is left as it is if some step reads each variable that it assigns, even if a loop only
@@ -24,10 +25,42 @@ type Cuts {
 // needed, since cutting one assignment can leave an earlier one unread.
 pub fn Trimmed.of(source: flow.Function) -> Trimmed {
   liveness = Liveness.of(source)
-  if not has_unread_assignment(source, liveness) { return Trimmed { function: source, liveness } }
+  if not has_unread_assignment(source, liveness) { return Trimmed { source, cuts: none, liveness } }
+  cuts = Cuts.of(source)
+  Trimmed { source, liveness: Liveness.of(cuts.rest), cuts }
+}
 
+fn has_unread_assignment(function: flow.Function, liveness: Liveness) -> Bool {
+  for index, block in function.blocks {
+    for at in 0..block.steps.size {
+      unread = liveness.endings(Position { block: index, step: at }).unread
+      if unread.any(target => function.declared.has(target)) { return true }
+    }
+  }
+
+  false
+}
+
+// Turns a plan for the trimmed function into one for the original.
+pub fn Trimmed.restored(self, take plan: Plan) -> Plan {
+  cuts = @cuts else return plan
+  plan.unread = cuts.unread
+  for index, edit block in plan.blocks {
+    for planned in replace(edit block.steps, []) {
+      while cuts.removed.has(Position { block: index, step: block.steps.size }) {
+        block.steps.push(StepPlan { moves: [], after: block.end() })
+      }
+
+      block.steps.push(planned)
+    }
+  }
+
+  plan
+}
+
+fn Cuts.of(source: flow.Function) -> Cuts {
   needed_into = needed_into_blocks(source)
-  var function = copy source, cuts = Cuts {}
+  var cuts = Cuts { rest: source }
   for index, block in source.blocks {
     var needed = needed_after(block, needed_into), steps = List<Step>()
     for at, step in reverse block.steps {
@@ -42,21 +75,33 @@ pub fn Trimmed.of(source: flow.Function) -> Trimmed {
     }
 
     steps.reverse()
-    function.blocks[index].steps = steps
+    cuts.rest.blocks[index].steps = steps
   }
 
-  Trimmed { liveness: Liveness.of(function), function, cuts }
+  cuts
 }
 
-fn has_unread_assignment(function: flow.Function, liveness: Liveness) -> Bool {
-  for index, block in function.blocks {
-    for at in 0..block.steps.size {
-      unread = liveness.endings(Position { block: index, step: at }).unread
-      if unread.any(target => function.declared.has(target)) { return true }
+// Returns what's left of an assignment, unless that changes nothing.
+fn Cuts.trim(
+  edit self,
+  assignment: Step,
+  position: Position,
+  needed: Needed,
+  declared: Set<Variable>,
+) -> Step? {
+  var rest = Step { ..assignment, operands: [], targets: [] }
+  for at, target in assignment.targets {
+    if needed.has(target) {
+      rest.operands.push(assignment.operands[at])
+      rest.targets.push(target)
+    } else if declared.has(target) {
+      @unread.get_or_insert(position, []).push(target)
     }
   }
 
-  false
+  if rest.operands != rest.targets.map(target => Operand.variable(target)) { return rest }
+  @removed.add(position)
+  none
 }
 
 // The variables whose values can still get to an operator, a call, a test or a return, directly or
@@ -99,44 +144,4 @@ fn step_back(edit needed: Needed, step: Step) {
 
   for target in step.targets { _ = needed.swap_remove(target) }
   needed.extend(read)
-}
-
-// Returns what's left of an assignment, unless that changes nothing.
-fn Cuts.trim(
-  edit self,
-  assignment: Step,
-  position: Position,
-  needed: Needed,
-  declared: Set<Variable>,
-) -> Step? {
-  var rest = Step { ..assignment, operands: [], targets: [] }
-  for at, target in assignment.targets {
-    if needed.has(target) {
-      rest.operands.push(assignment.operands[at])
-      rest.targets.push(target)
-    } else if declared.has(target) {
-      @unread.get_or_insert(position, []).push(target)
-    }
-  }
-
-  if rest.operands != rest.targets.map(target => Operand.variable(target)) { return rest }
-  @removed.add(position)
-  none
-}
-
-// Turns a plan for the trimmed function into one for the original.
-pub fn Trimmed.restored(self, take plan: Plan) -> Plan {
-  plan.unread = @cuts.unread
-  if @cuts.removed.is_empty() { return plan }
-  for index, edit block in plan.blocks {
-    for planned in replace(edit block.steps, []) {
-      while @cuts.removed.has(Position { block: index, step: block.steps.size }) {
-        block.steps.push(StepPlan { moves: [], after: block.end() })
-      }
-
-      block.steps.push(planned)
-    }
-  }
-
-  plan
 }

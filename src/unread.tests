@@ -9,10 +9,10 @@ import ./stages { instructions, lowered }
 fn assignments(body: Str) -> List<Text>? {
   function = lowered("fn f(a, b, n) \{ {body} }")[0]
   trimmed = Trimmed.of(function)
-  if trimmed.function == function { return none }
+  if trimmed.cuts is none { return none }
   names = function.variable_names
   steps =
-    trimmed.function.blocks.flat_map(block => block.steps.filter(step => step.action is :assign))
+    trimmed.function().blocks.flat_map(block => block.steps.filter(step => step.action is :assign))
   steps.map(step => {
     targets = step.targets.map(target => names[target])
     "{targets.join(", ")} = {step.operands.map(operand => operand.name(names)).join(", ")}"
