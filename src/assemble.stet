@@ -16,7 +16,7 @@ data Exit {
 data Branch { is_zero: Bool, to: Size }
 
 pub fn assemble(source: flow.Function, plan: Plan) -> Routine {
-  claim result.source == source
+  claim identical(result.source, source)
 
   var assembler = Assembler { source, plan, slots: Slots.of(plan) }
   order = List

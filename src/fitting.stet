@@ -15,7 +15,7 @@ const max_smaller_stack = 16
 // Returns code that's within the limit on the stack, and within the one on slots if any is found.
 // No routine may take or return more values than the stack holds.
 pub fn fit(take unfitted: List<Routine>, reach: Reach, limits: Limits) -> List<Routine> {
-  claim sources(result) == sources(old unfitted)
+  claim identical(sources(result), sources(old unfitted))
 
   max_slots = limits.slots else return for_stack(unfitted, reach, limits.stack)
   fitted = for_stack(unfitted, reach, limits.stack)
@@ -29,7 +29,7 @@ pub fn fit(take unfitted: List<Routine>, reach: Reach, limits: Limits) -> List<R
 spec fn sources(routines: [Routine]) -> [flow.Function] { routines.map(routine => routine.source) }
 
 fn for_stack(take unfitted: List<Routine>, reach: Reach, stack: StackLimit?) -> List<Routine> {
-  claim sources(result) == sources(old unfitted)
+  claim identical(sources(result), sources(old unfitted))
 
   height = stack else return unfitted
   groups = needs.call_groups(unfitted)
@@ -46,7 +46,7 @@ fn for_smaller_stack(
   stack: StackLimit?,
   max_slots: SlotLimit,
 ) -> List<Routine>? {
-  claim if result is some(routines) { sources(routines) == sources(unfitted) }
+  claim if result is some(routines) { identical(sources(routines), sources(unfitted)) }
 
   var groups = needs.call_groups(unfitted)
   for height in reverse 2..=max_smaller_stack {
@@ -85,7 +85,7 @@ fn Fitter.new(take routines: List<Routine>, reach: Reach, height: Int) -> Fitter
 // Fits the groups in turn, and gives up at the first that needs more than `max_slots`. The called
 // have to come first, so that their callers know how much room to make.
 fn Fitter.fit(take self, groups: [List<Int>], max_slots: SlotLimit?) -> Outcome {
-  claim if result is :fitted(routines) { sources(routines) == sources(old @routines) }
+  claim if result is :fitted(routines) { identical(sources(routines), sources(old @routines)) }
 
   for group in groups {
     for member in group { @fit_routine(member) }
@@ -101,7 +101,7 @@ fn Fitter.fit(take self, groups: [List<Int>], max_slots: SlotLimit?) -> Outcome 
 
 // Leaves code that already fits as it is.
 fn Fitter.fit_routine(edit self, at: Int) {
-  claim sources(@routines) == sources(old @routines)
+  claim identical(sources(@routines), sources(old @routines))
 
   if Resource.stack.figure(@routines, [at], @stack_figures).is_within(@height) { return }
   source = @routines[at].source
