@@ -173,7 +173,7 @@ fn is_taken_away(left: Expression, link: Link) -> Bool {
   }
 }
 
-// Whether the operator counts as able to stop the run, by NOTES.md.
+// Whether the operator counts as able to stop the run, by rule 1 in NOTES.md.
 fn is_risky(link: Link) -> Bool {
   divisor = known(link.operand) else 0
   link.operator is :add | :subtract | :multiply
