@@ -240,6 +240,7 @@ fn risks_in_parts(connective: Connective, parts: [Part]) -> List<Form> {
   }
 
   for last in reverse 1..parts.size {
+    // The parts that have been passed add no events.
     invariant every world: World {
       tested(short_effects(parts[..last], world), connective.stops_at).events
         == tested(short_effects(parts, world), connective.stops_at).events
